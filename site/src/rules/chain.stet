@@ -1,0 +1,96 @@
+// Which spill leads to which, and when each pot goes.
+import random { Rng }
+import ./plots { Plot, are_neighbors }
+
+const first_spill = 330
+const spill_gap = 400
+const most_delay = 40
+
+// Pots are numbered in the order in which they boil over.
+pub type Pot = Int where 0 <= it < plots.count
+
+// A pot runs a little late, so that the morning doesn't tick like a metronome.
+type Delay = Int where 0 <= it <= most_delay
+
+// `cause` is the pot whose spill ends up distracting the family on this plot.
+pub data Link { plot: Plot, cause: Pot?, delay: Delay = 0 }
+
+pub type Chain { links: List<Link> }
+  claim @links.size == plots.count and is_sound(@links)
+
+// No plot has two pots, and every pot but the first is set off by an earlier one next door.
+spec fn is_sound(links: [Link]) -> Bool {
+  every pot, link in links { can_follow(links[..pot], link) }
+}
+
+spec fn can_follow(earlier: [Link], link: Link) -> Bool {
+  (every other in earlier { other.plot != link.plot }) and match link.cause {
+    some(cause) => cause < earlier.size and are_neighbors(earlier[cause].plot, link.plot)
+    none => earlier.is_empty()
+  }
+}
+
+pub fn Chain.new(edit rng: Rng) -> Chain {
+  var links: List<Link> = [Link { plot: rng.below(plots.count), cause: none }]
+  while links.size < plots.count {
+    invariant links.size <= plots.count and is_sound(links)
+
+    next = pick_next(links, edit rng)
+    links.push(Link { ..next, delay: rng.below(most_delay + 1) })
+  }
+
+  Chain { links }
+}
+
+// Trouble usually goes on from the latest spill, which makes long chains. Now and then, and at a
+// dead end, an older spill starts a branch.
+fn pick_next(links: [Link], edit rng: Rng) -> Link {
+  require links.size < plots.count
+  claim can_follow(links, result)
+
+  all = openings(links)
+  onward = all.filter(link => link.cause == links.size - 1)
+  choices = if onward.is_empty() or rng.chance(0.15) { all } else { onward }
+  choices[rng.below(choices.size)]
+}
+
+// Every way in which a spill so far could reach a neighbor whose pot has yet to go.
+fn openings(links: [Link]) -> List<Link> {
+  require links.size < plots.count
+  claim every link in result { can_follow(links, link) }
+
+  var found = List<Link>()
+  for plot in 0..plots.count {
+    if links.any(link => link.plot == plot) { continue }
+    for cause, link in links {
+      if are_neighbors(link.plot, plot) { found.push(Link { plot, cause }) }
+    }
+  }
+
+  found
+}
+
+pub fn Chain.plot(self, pot: Pot) -> Plot { @links[pot].plot }
+
+pub fn Chain.spills_at(self, pot: Pot) -> Int { first_spill + pot * spill_gap + @links[pot].delay }
+
+pub fn Chain.cause(self, pot: Pot) -> Pot? {
+  claim (result is none) == (pot == 0)
+  claim if result is some(cause) { cause < pot and are_neighbors(@plot(cause), @plot(pot)) }
+
+  @links[pot].cause
+}
+
+// This pot, then the one that set it off, and so on back to the first of the morning.
+pub fn Chain.trace(self, pot: Pot) -> List<Pot> {
+  claim result.size > 0 and result[0] == pot and result[result.size - 1] == 0
+  claim every step in 1..result.size { @cause(result[step - 1]) == result[step] }
+
+  var pots: List<Pot> = [pot]
+  if @cause(pot) is some(cause) { pots.append(@trace(cause)) }
+  pots
+}
+
+pub proof fn no_plot_has_two_pots(chain: Chain, earlier: Pot, later: Pot) {
+  claim if earlier < later { chain.plot(earlier) != chain.plot(later) }
+}
