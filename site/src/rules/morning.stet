@@ -1,0 +1,69 @@
+// One whole morning, dealt from a seed. Nothing in it changes as time passes: a moment is looked up
+// and never stepped to, so it can't matter which way you came.
+import random { Rng }
+import ./cast { Animal, Bystander, Family, Member, Relative }
+import ./chain { Chain, Pot }
+import ./clock { Time }
+import ./cues { Cue, Mood }
+import ./plots
+
+pub data Household { family: Family, relatives: List<Relative> }
+
+// The spill at `cause` draws the animal, which upsets the bystander.
+pub data Mishap { cause: Pot, animal: Animal, bystander: Bystander }
+
+pub type Morning {
+  pub readonly seed: Int,
+  pub readonly chain: Chain,
+  // The pot whose family's small girl sees it rise.
+  pub readonly witness: Pot,
+  households: List<Household>,
+  animals: List<Animal>,
+  bystanders: List<Bystander>,
+}
+  claim @households.size == plots.count
+  claim @animals.size == plots.count - 1 and @bystanders.size == plots.count - 1
+
+// The witness is never at the first few pots, which are there to teach the joke.
+const earliest_witness = 3
+
+pub fn Morning.new(seed: Int) -> Morning {
+  var rng = random.new(seed)
+  chain = Chain(edit rng)
+  witness = earliest_witness + rng.below(plots.count - earliest_witness)
+
+  // The cat and the drummer always open the show.
+  var animals: List<Animal> = Animal.all, bystanders: List<Bystander> = Bystander.all
+  rng.shuffle(edit animals[1..])
+  rng.shuffle(edit bystanders[1..])
+
+  Morning { seed, chain, witness, households: deal_households(edit rng), animals, bystanders }
+}
+
+fn deal_households(edit rng: Rng) -> List<Household> {
+  var households = List<Household>()
+  for family in Family.all {
+    size = 3 + rng.below(2)
+    households.push(Household { family, relatives: rng.sample(Relative.all, size) })
+  }
+
+  rng.shuffle(edit households)
+  households
+}
+
+pub fn Morning.household(self, pot: Pot) -> read Household { @households[pot] }
+
+// The first pot has no spill to blame. Its family is distracted by the astrologer.
+pub fn Morning.mishap(self, pot: Pot) -> Mishap? {
+  claim (result is none) == (pot == 0)
+
+  cause = try @chain.cause(pot)
+  Mishap { cause, animal: @animals[pot - 1], bystander: @bystanders[pot - 1] }
+}
+
+pub fn Morning.cue(self, pot: Pot, time: Time) -> Cue { time - @chain.spills_at(pot) }
+
+pub fn Morning.mood(self, pot: Pot, member: Member, time: Time) -> Mood {
+  cue = @cue(pot, time)
+  if member == :girl and pot == @witness { cues.witness(cue) } else { cues.family(cue) }
+}

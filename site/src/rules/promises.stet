@@ -1,0 +1,50 @@
+// The brief's rules, proved for every morning that can be dealt and every moment in it.
+import ./cast { Member }
+import ./chain { Pot }
+import ./clock { Time }
+import ./cues
+import ./morning { Morning }
+import ./plots
+
+pub proof fn all_is_calm_at_first(day: Morning, pot: Pot, member: Member) {
+  claim cues.milk(day.cue(pot, 0)) == :warming and cues.animal(day.cue(pot, 0)) == :asleep
+  claim day.mood(pot, member, 0) == :watching
+}
+
+pub proof fn every_pot_overflows_and_everyone_celebrates(day: Morning, pot: Pot, member: Member) {
+  claim cues.milk(day.cue(pot, clock.end)) == :spilled
+  claim day.mood(pot, member, clock.end) == :celebrating
+}
+
+pub proof fn nobody_celebrates_too_soon(day: Morning, pot: Pot, member: Member, time: Time) {
+  claim if day.mood(pot, member, time) == :celebrating {
+    cues.milk(day.cue(pot, time)) is :spilling | :spilled
+  }
+}
+
+pub proof fn only_one_child_sees_milk_rise(day: Morning, pot: Pot, member: Member, time: Time) {
+  spec is_witness = member == :girl and pot == day.witness
+  spec milk = cues.milk(day.cue(pot, time))
+  spec mood = day.mood(pot, member, time)
+  claim if milk is :rising | :spilling and not is_witness { mood == :distracted }
+  claim if milk == :rising and is_witness { mood == :watching }
+}
+
+// Each line follows one effect back to its cause, from the turned heads to a neighbor's spill.
+pub proof fn every_mishap_has_a_cause(day: Morning, pot: Pot, member: Member, time: Time) {
+  spec cue = day.cue(pot, time)
+  claim if day.mood(pot, member, time) == :distracted { cues.load(cue) is :crossing | :landed }
+  claim if cues.load(cue) != :carried { cues.bystander(cue) != :strolling }
+  claim if cues.bystander(cue) != :strolling { cues.animal(cue) is :dashing | :lapping }
+  claim if cues.animal(cue) != :asleep and day.mishap(pot) is some(mishap) {
+    cues.milk(day.cue(mishap.cause, time)) == :spilled
+      and plots.are_neighbors(day.chain.plot(mishap.cause), day.chain.plot(pot))
+  }
+}
+
+// Whoever is hunting for the child never has to watch two pots at once.
+pub proof fn pots_go_one_at_a_time(day: Morning, earlier: Pot, later: Pot, time: Time) {
+  claim if earlier < later and cues.animal(day.cue(later, time)) != :asleep {
+    cues.milk(day.cue(earlier, time)) == :spilled
+  }
+}
