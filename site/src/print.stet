@@ -1,0 +1,21 @@
+// The whole print. It's given a morning and a time, and has no state of its own.
+import ./art/ground { Ground }
+import ./art/houses { Homestead }
+import ./art/sky { Horizon, Sky }
+import ./rules/clock { Time }
+import ./rules/morning { Morning }
+import ./rules/plots
+import ./scene/layout
+
+pub view Print(day: Morning, time: Time) {
+  live yards = List.filled_by(plots.count, pot => layout.yard(day, pot))
+
+  <svg class="print woodcut" viewBox="0 0 {layout.width} {layout.height}">
+    <Sky time={time}/>
+    <Ground yards={@yards}/>
+    <Horizon/>
+    for pot, yard in @yards key pot {
+      <Homestead yard={yard} family={day.household(pot).family}/>
+    }
+  </svg>
+}
