@@ -1,8 +1,110 @@
 @import "stet/look";
 @import "./inks.css";
 
-@palette { color: #b5402a; gray: warm }
+@palette { color: #ac3b27; gray: warm }
 
-body { background: var(--paper); color: var(--black) }
+:root {
+  --font-sans: "Iowan Old Style", "Palatino Linotype", Palatino, Georgia, "Liberation Serif", serif;
+  --font-heading: var(--font-sans);
+  --font-size: 1rem;
+  --radius: 2px;
+  --faded: #6f6558;
+  color-scheme: only light;
+}
 
-.print { display: block; width: 100% }
+body { background: var(--paper); color: var(--black); line-height: 1.35 }
+
+/* The print takes all the room that it can, with the timeline below it and the words beside it. */
+main {
+  display: grid;
+  grid-template:
+    "sheet title" auto
+    "sheet notes" minmax(0, 1fr)
+    "timeline footer" auto / minmax(0, 1fr) clamp(17rem, 21vw, 24rem);
+  gap: 0.75rem 1.5rem;
+  height: 100dvh;
+  min-height: 36rem;
+  max-width: calc(max(100dvh, 36rem) * 1.586 + 15rem);
+  margin: auto;
+  padding: 1rem 1.25rem;
+}
+
+main > header { grid-area: title }
+main > header p { margin-top: 0.6rem; font-size: 0.95rem }
+
+h1 {
+  padding: 0.6rem 0.9rem 0.7rem;
+  background: var(--indigo);
+  color: var(--yellow);
+  border: 3px solid var(--black);
+  outline: 1px solid var(--yellow);
+  outline-offset: -7px;
+  font-size: clamp(1.7rem, 2.1vw, 2.5rem);
+  font-weight: bold;
+  line-height: 1.02;
+  text-align: center;
+}
+
+h1 em { color: var(--paper) }
+
+main > footer {
+  grid-area: footer;
+  display: flex;
+  align-items: center;
+  justify-content: space-between;
+  gap: 0.5rem;
+}
+
+.edition { font-size: 0.9rem; font-style: italic; overflow-wrap: anywhere }
+
+button:where(:not(.plain)) {
+  background: var(--paper);
+  color: var(--black);
+  border: 2px solid var(--black);
+  box-shadow: none;
+  font-size: 0.92rem;
+  font-weight: bold;
+}
+
+button:where(:not(.plain)):hover { background: var(--straw) }
+
+.sheet { grid-area: sheet; container-type: size; display: grid; place-items: center }
+.block { position: relative; width: min(100cqw, 100cqh * 1840 / 1160) }
+.print { display: block; width: 100%; user-select: none }
+
+.timeline { grid-area: timeline; display: flex; align-items: center; gap: 0.25rem }
+.transport { display: flex; align-items: center; gap: 0.3rem }
+.transport button { width: 2.3rem; height: 2.3rem; min-height: 0; padding: 0; border-radius: 50% }
+.transport .play { width: 3rem; height: 3rem; background: var(--red); color: var(--paper) }
+.play svg { fill: currentColor }
+
+.clock {
+  margin-left: 0.4rem;
+  font-size: 1.5rem;
+  font-weight: bold;
+  font-variant-numeric: lining-nums tabular-nums;
+  white-space: nowrap;
+}
+
+/* A slider's thumb stops half its width from each end, so the drawing is set in by as much. */
+.trough { --thumb: 40px; position: relative; flex: 1; padding: 0 calc(var(--thumb) / 2) }
+.trough svg { overflow: visible }
+.trough > svg { display: block; width: 100%; height: 60px }
+.trough:has(:focus-visible) .grip { stroke: var(--scarlet); stroke-width: 4 }
+
+.trough input {
+  position: absolute;
+  inset: 0;
+  width: 100%;
+  height: 100%;
+  margin: 0;
+  padding: 0;
+  border: 0;
+  appearance: none;
+  opacity: 0;
+  cursor: ew-resize;
+  touch-action: none;
+}
+
+.trough input::-webkit-slider-thumb { appearance: none; width: var(--thumb); height: 60px }
+.trough input::-moz-range-thumb { width: var(--thumb); height: 60px; border: 0 }

@@ -1,10 +1,27 @@
-import test_tabs { css, open_tab }
+import test_tabs { css }
+import ./helpers { open_still, scrub, time_of }
 import ./rules/cast { Family }
 
 with test_tabs
 
 test "every family has a house with its name on it" {
-  tab = open_tab("/")
-  expect tab.texts(css(".nameplate")).sorted()
-    == Family.all.map(family => "{family.surname}").sorted()
+  surnames = Family.all.map(family => "{family.surname}")
+  expect open_still().texts(css(".nameplate")).sorted() == surnames.sorted()
+}
+
+test "another morning starts from dawn at its own address, and Back returns to the last" {
+  tab = open_still("/?seed=42")
+  families = tab.texts(css(".nameplate"))
+  scrub(tab, 2000)
+  tab.click("Another morning")
+  (_, seed) = tab.address().cut('=')
+  expect seed != "42" and tab.texts(css(".edition")) == ["Morning no. {seed else "missing"}"]
+  expect time_of(tab) == 0 and tab.texts(css(".nameplate")) != families
+  tab.back()
+  expect tab.is_visible("Morning no. 42") and tab.texts(css(".nameplate")) == families
+}
+
+test "a seed that can't be read gives the first morning" {
+  tab = open_still("/?seed={each("", "milk", "1.5", "99999999999999999999")}")
+  expect tab.is_visible("Morning no. 1")
 }

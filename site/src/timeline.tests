@@ -1,0 +1,63 @@
+import test_tabs { css, open_blank_tab, open_tab, wait }
+import ./helpers { open_still, scrub, time_of }
+
+with test_tabs
+
+test "the morning plays by itself, at a minute each second, until the froth is moved" {
+  tab = open_tab("/")
+  tab.set_frame_rate(5)
+  wait(2.5s)
+  expect tab.texts(css(".clock")) == ["6:32 a.m."]
+  scrub(tab, 1800)
+  wait(2s)
+  expect tab.texts(css(".clock")) == ["7:00 a.m."] and tab.is_visible("Play")
+}
+
+test "it waits for Play if less motion is asked for" {
+  tab = open_blank_tab()
+  tab.set_reduced_motion(true)
+  tab.visit("/")
+  wait(2s)
+  expect time_of(tab) == 0
+}
+
+test "playing stops at eight, and then Play starts over" {
+  tab = open_still()
+  scrub(tab, 5370)
+  tab.click("Play")
+  wait(2s)
+  expect time_of(tab) == 5400
+  tab.click("Play")
+  wait(1s)
+  expect 0 < time_of(tab) <= 60 and tab.is_visible("Pause")
+}
+
+test "the trough fills as far as the froth, and the pots behind it have boiled over" {
+  tab = open_still()
+  scrub(tab, 1350)
+  expect tab.attribute(css(".poured"), "width") == "25.00%"
+  expect tab.count(css(".marker")) == 12 and tab.count(css(".marker .milk")) == 3
+}
+
+test "the arrow keys nudge the froth, and stop at the ends" {
+  tab = open_still()
+  tab.press_in("Time of morning", "left")
+  expect time_of(tab) == 0
+  tab.press_in("Time of morning", "right")
+  expect time_of(tab) == 10
+  scrub(tab, 5395)
+  tab.press_in("Time of morning", "right")
+  expect time_of(tab) == 5400
+}
+
+test "the froth stays under a pointer that drags it" {
+  tab = open_still()
+  trough = tab.bounding_box(css(".trough > svg"))
+  inset = trough.x - tab.bounding_box("Time of morning").x
+  tab.point_at("Time of morning", inset + trough.width * 0.75, 30.0)
+  tab.pointer_down()
+  expect (time_of(tab) - 4050).abs() < 15
+  tab.point_at("Time of morning", inset + trough.width * 0.1, 30.0)
+  tab.pointer_up()
+  expect (time_of(tab) - 540).abs() < 15
+}
