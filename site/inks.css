@@ -53,6 +53,10 @@
 .bold { stroke-width: 3 }
 .faint { fill-opacity: 0.55 }
 .in-straw { stroke: var(--straw) }
+.in-sky { stroke: var(--sky) }
+.in-blue { stroke: var(--blue) }
+.limb { stroke: var(--tan); stroke-width: 3.8 }
+.limb-edge { stroke-width: 6.8 }
 .rings { stroke-width: 6; stroke-dasharray: 1.5 6; stroke-linecap: butt }
 
 .nameplate {

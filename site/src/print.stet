@@ -1,4 +1,5 @@
 // The whole print. It's given a morning and a time, and has no state of its own.
+import ./art/families { Gathering }
 import ./art/ground { Ground }
 import ./art/houses { Homestead }
 import ./art/sky { Horizon, Sky }
@@ -16,6 +17,9 @@ pub view Print(day: Morning, time: Time) {
     <Horizon/>
     for pot, yard in @yards key pot {
       <Homestead yard={yard} family={day.household(pot).family}/>
+    }
+    for pot, yard in @yards key pot {
+      <Gathering day={day} pot={pot} yard={yard} time={time}/>
     }
   </svg>
 }

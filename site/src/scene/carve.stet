@@ -16,6 +16,20 @@ pub fn outline(points: [Point]) -> Text {
 
 pub fn line(points: [Point]) -> Text { "M" + points.map(point => point.svg()).join("L") }
 
+// A closed shape that bulges between each point and the next, as froth does. The points go
+// clockwise.
+pub fn scallops(points: [Point]) -> Text {
+  var from = points.last() else return ""
+  var path = "M{from.svg()}"
+  for to in points {
+    bulge = from.toward(to, 0.5) + (to - from).sideways() * (0.6 * (to - from).length())
+    path.add("Q{bulge.svg()} {to.svg()}")
+    from = to
+  }
+
+  path + "Z"
+}
+
 // One stroke of a gouge, which is pointed at both ends. `bow` bends it to one side.
 pub fn gouge(from: Point, to: Point, width: F64, bow: F64 = 0.0) -> Text {
   (middle, side) = (from.toward(to, 0.5), (to - from).sideways())

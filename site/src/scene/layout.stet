@@ -27,11 +27,11 @@ pub data Yard { middle: Point, facing: F64 }
 // A spot that's `ahead` of the middle as the family sees it, and `down` the print from there.
 pub fn Yard.at(self, ahead: F64, down: F64) -> Point { @middle + Point(ahead * @facing, down) }
 
-pub fn Yard.hearth(self) -> Point { @at(22.0, 14.0) }
+pub fn Yard.hearth(self) -> Point { @at(30.0, 32.0) }
 pub fn Yard.house(self) -> Point { @at(138.0, -14.0) }
-pub fn Yard.girl(self) -> Point { @at(-36.0, 34.0) }
+pub fn Yard.girl(self) -> Point { @at(-34.0, 56.0) }
 
-const relatives_spots = [(-38.0, -20.0), (-72.0, -16.0), (-106.0, 0.0), (-78.0, 42.0)]
+const relatives_spots = [(-36.0, -4.0), (-73.0, 2.0), (-110.0, 18.0), (-84.0, 62.0)]
 
 pub fn Yard.relative(self, place: Int) -> Point {
   (ahead, down) = relatives_spots[place]

@@ -32,9 +32,9 @@ pub fn bystander_facing(crossing: Crossing, cue: Cue) -> F64 {
 pub fn load(crossing: Crossing, yard: Yard, cue: Cue) -> Point {
   start = crossing.upset()
   side = (start.y - yard.middle.y).sign()
-  gate = yard.at(-160.0, 10.0 + 48.0 * side)
+  gate = yard.at(-172.0, 22.0 + 48.0 * side)
   if cue >= cues.turns {
-    rest = yard.at(-172.0, 10.0 - 36.0 * side)
+    rest = yard.at(-180.0, 22.0 - 36.0 * side)
     return gate.toward(rest, slowing(progress(cue, cues.turns, cues.lands)))
   }
 
@@ -44,5 +44,5 @@ pub fn load(crossing: Crossing, yard: Yard, cue: Cue) -> Point {
 }
 
 pub fn astrologer(yard: Yard, cue: Cue) -> Point {
-  yard.at(-214.0, -66.0).toward(yard.at(-172.0, 36.0), progress(cue, cues.trips, cues.turns))
+  yard.at(-226.0, -50.0).toward(yard.at(-182.0, 52.0), progress(cue, cues.trips, cues.turns))
 }

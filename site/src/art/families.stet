@@ -1,0 +1,42 @@
+// A family gathered at its hearth.
+import ../rules/cast { Member }
+import ../rules/chain { Pot }
+import ../rules/clock { Time }
+import ../rules/morning { Morning }
+import ../scene/carve { placed }
+import ../scene/layout { Yard }
+import ../scene/point { Point }
+import ./hearth { Hearth }
+import ./looks
+import ./people { Person }
+import ./pose
+
+pub view Gathering(day: Morning, pot: Pot, yard: Yard, time: Time) {
+  live family = day.household(pot).family
+  live members = standing(day, pot, yard)
+
+  cue = day.cue(pot, time)
+
+  <g class="gathering" data-family={@family}>
+    <g class="hearth" transform={placed(yard.hearth(), size: 1.1)}><Hearth cue={cue}/></g>
+    for i, (member, at) in @members key i {
+      <Person
+        at={at}
+        facing={yard.facing}
+        look={looks.of_member(@family, member)}
+        pose={pose.at_hearth(day.mood(pot, member, time), cue, i + pot)}
+      />
+    }
+  </g>
+}
+
+// The girl comes last, so that nobody is drawn in front of her.
+fn standing(day: Morning, pot: Pot, yard: Yard) -> List<(Member, Point)> {
+  var members = List<(Member, Point)>()
+  for place, relative in day.household(pot).relatives {
+    members.push((:relative(relative), yard.relative(place)))
+  }
+
+  members.push((:girl, yard.girl()))
+  members
+}

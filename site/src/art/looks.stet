@@ -1,0 +1,42 @@
+// What everyone wears.
+import ../rules/cast { Family, Member }
+
+// Each of these is a class in inks.css.
+pub type Ink =
+  | black
+  | indigo
+  | blue
+  | sky
+  | green
+  | lime
+  | yellow
+  | straw
+  | ochre
+  | orange
+  | scarlet
+  | pink
+  | tan
+  | brown
+  | gray
+
+pub type Hair = cropped | moustached | bun | gray_bun | bearded | plaits | turban | cap
+pub type Clothes = sarong | sari | frock | shorts
+
+pub data Look { hair: Hair, clothes: Clothes, top: Ink, bottom: Ink, is_child: Bool = false }
+
+// These all stand out from both the red earth and the milk.
+const dark_cloth: List<Ink> = [:blue, :green, :indigo]
+const bright_cloth: List<Ink> = [:yellow, :sky, :lime, :pink, :straw]
+
+pub fn of_member(family: Family, member: Member) -> Look {
+  n = Int(family) + (if member is :relative(relative) { 1 + Int(relative) } else { 0 })
+  (top, bottom) = (bright_cloth[n % 5], dark_cloth[n % 3])
+  match member {
+    :girl => Look { hair: :plaits, clothes: :frock, top, bottom: top, is_child: true }
+    :relative(:brother) => Look { hair: :cropped, clothes: :shorts, top, bottom, is_child: true }
+    :relative(:mother) => Look { hair: :bun, clothes: :sari, top: bottom, bottom: top }
+    :relative(:father) => Look { hair: :moustached, clothes: :sarong, top, bottom }
+    :relative(:grandmother) => Look { hair: :gray_bun, clothes: :sari, top, bottom }
+    :relative(:grandfather) => Look { hair: :bearded, clothes: :sarong, top: :tan, bottom }
+  }
+}

@@ -1,0 +1,80 @@
+// How a person stands. Angles are in degrees, for someone who faces right.
+import ../rules/cues { Cue, Mood }
+import ../scene/timing { arc, mix, progress, smooth, sway }
+
+// Both parts of an arm hang straight down at 0, point ahead at 90, and point up at 180.
+pub data Arm { upper: F64, lower: F64 }
+
+pub fn Arm.new(upper: F64, lower: F64) -> Arm { Arm { upper, lower } }
+
+pub type Expression = smile | gasp | laugh
+
+pub data Pose {
+  is_turned: Bool = false,
+  hop: F64 = 0.0,
+  // The whole body spins about the hips, and the legs kick forward from them.
+  spin: F64 = 0.0,
+  kick: F64 = 0.0,
+  stride: F64 = 0.0,
+  lean: F64 = 0.0,
+  nod: F64 = 0.0,
+  near: Arm = Arm(-12.0, 25.0),
+  far: Arm = Arm(12.0, 40.0),
+  face: Expression = :smile,
+}
+
+// `quirk` is any number that differs from one person to the next, to keep them out of step.
+pub fn at_hearth(mood: Mood, cue: Cue, quirk: Int) -> Pose {
+  match mood {
+    :watching => watching(cue, quirk)
+    :distracted => distracted(cue, quirk)
+    :astonished => astonished(progress(cue, cues.turns_back, cues.turns_back + 22))
+    :celebrating => dancing(cue, quirk)
+  }
+}
+
+// They lean closer and closer as the moment comes.
+fn watching(cue: Cue, quirk: Int) -> Pose {
+  suspense = smooth(progress(cue, -420, cues.turns))
+  Pose {
+    lean: mix(2.0, 13.0, suspense) + 2.0 * sway(cue + 53 * quirk, 260),
+    nod: 5.0,
+    near: if quirk % 2 == 0 { Arm(25.0, 125.0) } else { Arm(-42.0, 35.0) },
+    far: Arm(25.0, 135.0),
+    face: if cues.milk(cue) == :rising { :gasp } else { :smile },
+  }
+}
+
+fn distracted(cue: Cue, quirk: Int) -> Pose {
+  Pose {
+    is_turned: true,
+    hop: 7.0 * arc(progress(cue, cues.turns, cues.turns + 14)),
+    lean: 8.0,
+    nod: -10.0,
+    far: if quirk % 2 == 0 { Arm(92.0, 100.0) } else { Arm(75.0, 185.0) },
+    face: :gasp,
+  }
+}
+
+pub fn astonished(jump: F64) -> Pose {
+  Pose {
+    hop: 12.0 * arc(jump),
+    lean: -12.0,
+    nod: 16.0,
+    near: Arm(-65.0, -125.0),
+    far: Arm(65.0, 125.0),
+    face: :gasp,
+  }
+}
+
+pub fn dancing(cue: Cue, quirk: Int) -> Pose {
+  beat = sway(cue + 17 * quirk, 76)
+  Pose {
+    hop: 6.0 * beat.abs(),
+    lean: 5.0 * beat,
+    nod: -14.0,
+    near: Arm(-105.0, -160.0 - 20.0 * beat),
+    far: Arm(105.0, 150.0 - 20.0 * beat),
+    face: :laugh,
+  }
+}

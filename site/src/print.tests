@@ -1,0 +1,42 @@
+import test_tabs { BrowserTab, css }
+import ./helpers { open_still, scrub }
+
+with test_tabs
+
+fn gathering(day: Morning, pot: Int) -> Text { "[data-family={day.household(pot).family.name}]" }
+
+// Where a drawing stands across the print. Its transform begins "translate(X Y)".
+fn x_of(tab: BrowserTab, selector: Str) -> F64 {
+  transform = tab.attribute(css(selector), "transform") else panic("it has no transform")
+  (x, _) = (transform.strip_prefix("translate(") else "").cut(' ')
+  x.to_float() else panic("its transform has another form")
+}
+
+// How many of a family are drawn facing their pot. Someone who faces left is drawn mirrored.
+fn facing_pot(tab: BrowserTab, family: Str) -> Int {
+  facing_left = tab.count(css("{family} .person[transform*='scale(-']"))
+  is_pot_left = x_of(tab, "{family} .hearth") < x_of(tab, "{family} .person:last-child")
+  if is_pot_left { facing_left } else { tab.count(css("{family} .person")) - facing_left }
+}
+
+test "every family is drawn watching, and only one child still is when the milk rises" {
+  seed = each(1, 2)
+  (tab, day) = (open_still("/?seed={seed}"), Morning(seed))
+  for pot in 0..12 {
+    family = gathering(day, pot)
+    scrub(tab, day.chain.spills_at(pot) - 100)
+    expect facing_pot(tab, family) == day.household(pot).relatives.size + 1
+    expect tab.count(css("{family} .froth")) == 0
+    scrub(tab, day.chain.spills_at(pot) - 20)
+    expect facing_pot(tab, family) == (if pot == day.witness { 1 } else { 0 })
+    expect tab.count(css("{family} [data-milk=rising]")) == 1
+  }
+}
+
+test "by eight, every pot has boiled over and everyone is laughing" {
+  tab = open_still()
+  expect tab.count(css(".gathering [data-face=laugh]")) == 0
+  scrub(tab, 5400)
+  expect tab.count(css("[data-milk=spilled]")) == 12
+  expect tab.count(css(".gathering [data-face=laugh]")) == tab.count(css(".gathering .person"))
+}
