@@ -53,6 +53,7 @@
 .bold { stroke-width: 3 }
 .faint { fill-opacity: 0.55 }
 .in-straw { stroke: var(--straw) }
+.in-yellow { stroke: var(--yellow) }
 .in-sky { stroke: var(--sky) }
 .in-blue { stroke: var(--blue) }
 .limb { stroke: var(--tan); stroke-width: 3.8 }

@@ -2,6 +2,8 @@
 import ./art/families { Gathering }
 import ./art/ground { Ground }
 import ./art/houses { Homestead }
+import ./art/milk { Milk }
+import ./art/mishaps { Commotion }
 import ./art/sky { Horizon, Sky }
 import ./rules/clock { Time }
 import ./rules/morning { Morning }
@@ -14,6 +16,7 @@ pub view Print(day: Morning, time: Time) {
   <svg class="print woodcut" viewBox="0 0 {layout.width} {layout.height}">
     <Sky time={time}/>
     <Ground yards={@yards}/>
+    <Milk day={day} yards={@yards} time={time}/>
     <Horizon/>
     for pot, yard in @yards key pot {
       <Homestead yard={yard} family={day.household(pot).family}/>
@@ -21,5 +24,6 @@ pub view Print(day: Morning, time: Time) {
     for pot, yard in @yards key pot {
       <Gathering day={day} pot={pot} yard={yard} time={time}/>
     }
+    for pot in 0..plots.count { <Commotion day={day} pot={pot} time={time}/> }
   </svg>
 }

@@ -40,3 +40,23 @@ test "by eight, every pot has boiled over and everyone is laughing" {
   expect tab.count(css("[data-milk=spilled]")) == 12
   expect tab.count(css(".gathering [data-face=laugh]")) == tab.count(css(".gathering .person"))
 }
+
+test "there's a pool for each pot that has boiled over, and going back dries them up" {
+  tab = open_still()
+  for (time, pools) in [(300, 0), (1350, 3), (5400, 12), (900, 2), (0, 0)] {
+    scrub(tab, time)
+    expect tab.count(css(".pool")) == pools
+  }
+
+  expect tab.count(css(".runnel, .stream")) == 0
+}
+
+test "every animal sleeps until the first milk reaches a lane, and then only the cat wakes" {
+  tab = open_still()
+  wakes = Morning(1).chain.spills_at(1) - 290
+  scrub(tab, wakes - 1)
+  expect tab.count(css("[data-state=asleep]")) == 11 and tab.count(css(".stream")) == 0
+  scrub(tab, wakes)
+  expect tab.count(css("[data-state=asleep]")) == 10 and tab.count(css(".stream")) == 1
+  expect tab.attribute(css("[data-state=alert]"), "data-animal") == "cat"
+}

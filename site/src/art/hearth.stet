@@ -39,16 +39,17 @@ view Steam(cue: Cue) {
 
 // The froth swells to a dome, pours down the sides, and then sinks back to a cap.
 view Froth(cue: Cue) {
-  swell =
-    smooth(progress(cue, cues.rises, cues.spills)) - 0.4 * progress(cue, cues.settles, cues.cheers)
+  sunk = progress(cue, cues.settles, cues.cheers)
+  swell = smooth(progress(cue, cues.rises, cues.spills)) - 0.4 * sunk
   radius = Point(15.0 + 11.0 * swell, 2.0 + 19.0 * swell)
   middle = Point(0.0, rim - 16.0 * swell)
 
   <g class="froth" data-milk={cues.milk(cue)}>
     if cue >= cues.spills {
+      pour = 0.3 + 0.7 * slowing(progress(cue, cues.spills, 14)) - 0.5 * sunk
       <path
         class="milk fine"
-        transform="translate(0 {rim}) scale(1 {(0.3 + 0.7 * slowing(progress(cue, cues.spills, 14))).round_to(2)})"
+        transform="translate(0 {rim}) scale({(1.0 - 0.26 * sunk).round_to(2)} {pour.round_to(2)})"
         d="M-20 0C-36 12-31 36-38 58h16C-24 44-22 26-16 20q4-2 4 8q4 8 7-1q0-13 5-12t4 7q4 7 7-1q2-6 6 0C23 30 24 44 22 58H38C31 36 36 12 20 0Z"
       />
     }

@@ -1,0 +1,45 @@
+fn wet_between(day: Morning, lane: Int, left: F64, right: F64, time: Int) -> Bool {
+  all = runnels(day)
+  streams = all.filter_map(runnel => stream(runnel, all, clock.nearest(time)))
+  streams.any(wet => wet.lane == lane and wet.left <= right and left <= wet.right)
+}
+
+test "an animal lies dry until the spill that's blamed for it arrives" {
+  for seed in 1..=60 {
+    day = Morning(seed)
+    for pot in 1..12 {
+      cause = day.chain.cause(pot) else panic("only the first pot has no cause")
+      crossing = layout.crossing(day, cause, pot)
+      (bed, puddle) = (crossing.bed().x, crossing.puddle().x)
+      wakes = day.chain.spills_at(pot) + cues.wakes
+      expect not wet_between(
+        day,
+        crossing.lane,
+        min(bed, puddle) - 25.0,
+        max(bed, puddle) + 25.0,
+        wakes - 1,
+      )
+      expect wet_between(day, crossing.lane, puddle, puddle, wakes)
+
+      lures = runnels(day).filter(runnel => (runnel.at(1.0) - crossing.puddle()).length() < 0.1)
+      expect lures.map(lure => lure.at(0.0)) == [layout.yard(day, cause).hearth()]
+    }
+  }
+}
+
+test "milk never runs back" (seed: Int, a: Time, b: Time) {
+  (earlier, later) = (min(a, b), max(a, b))
+  expect pool_radius(earlier - 300) <= pool_radius(later - 300)
+  all = runnels(Morning(seed))
+  for runnel in all {
+    expect runnel.share_run(earlier) <= runnel.share_run(later)
+    before = stream(runnel, all, earlier) else continue
+    expect stream(runnel, all, later) is some(after)
+      and after.left <= before.left
+      and before.right <= after.right
+  }
+}
+
+test "there's no pool until the pot has boiled over" {
+  expect pool_radius(-1) == 0.0 and pool_radius(0) == 0.0 and pool_radius(1) > 0.0
+}
