@@ -67,3 +67,6 @@
   letter-spacing: 0.06em;
   text-anchor: middle;
 }
+
+.speech { fill: var(--black); stroke: none; font: italic bold 18px var(--font-sans); text-anchor: middle }
+.wake { stroke: var(--yellow); stroke-width: 4; stroke-dasharray: 9 11 }

@@ -24,7 +24,7 @@ main {
   gap: 0.75rem 1.5rem;
   height: 100dvh;
   min-height: 36rem;
-  max-width: calc(max(100dvh, 36rem) * 1.586 + 15rem);
+  max-width: calc(max(100dvh, 36rem) * 1.5 + 16rem);
   margin: auto;
   padding: 1rem 1.25rem;
 }
@@ -69,7 +69,7 @@ button:where(:not(.plain)) {
 button:where(:not(.plain)):hover { background: var(--straw) }
 
 .sheet { grid-area: sheet; container-type: size; display: grid; place-items: center }
-.block { position: relative; width: min(100cqw, 100cqh * 1840 / 1160) }
+.block { position: relative; width: min(100cqw, 100cqh * 1840 / 1230) }
 .print { display: block; width: 100%; user-select: none }
 
 .timeline { grid-area: timeline; display: flex; align-items: center; gap: 0.25rem }

@@ -24,6 +24,8 @@ pub view Print(day: Morning, time: Time) {
     for pot, yard in @yards key pot {
       <Gathering day={day} pot={pot} yard={yard} time={time}/>
     }
-    for pot in 0..plots.count { <Commotion day={day} pot={pot} time={time}/> }
+    for pot, yard in @yards key pot {
+      <Commotion day={day} pot={pot} yard={yard} time={time}/>
+    }
   </svg>
 }

@@ -60,3 +60,22 @@ test "every animal sleeps until the first milk reaches a lane, and then only the
   expect tab.count(css("[data-state=asleep]")) == 10 and tab.count(css(".stream")) == 1
   expect tab.attribute(css("[data-state=alert]"), "data-animal") == "cat"
 }
+
+test "each load is drawn behind the family that it distracts, with its owner on the ground" {
+  (tab, day) = (open_still("/?seed=5"), Morning(5))
+  for pot in 1..12 {
+    scrub(tab, day.chain.spills_at(pot))
+    load = x_of(tab, "[data-pot='{pot}'] .load[data-state=crossing]")
+    girl = x_of(tab, "{gathering(day, pot)} .person:last-child")
+    hearth = x_of(tab, "{gathering(day, pot)} .hearth")
+    expect min(load, hearth) < girl < max(load, hearth) and (load - hearth).abs() < 220.0
+    expect tab.count(css("[data-pot='{pot}'] .bystander[data-state=fallen]")) == 1
+  }
+}
+
+test "the astrologer is speaking when the first pot goes" {
+  tab = open_still()
+  expect tab.count(css(".speech")) == 0
+  scrub(tab, 330)
+  expect tab.texts(css(".speech")) == ["Don't look away!"]
+}

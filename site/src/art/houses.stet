@@ -14,9 +14,8 @@ pub view Homestead(yard: Yard, family: Family) {
     <Banana at={yard.at(-156.0, -62.0)} facing={yard.facing}/>
   }
   <Bush at={yard.at(-200.0, -92.0)} salt={style}/>
-  <Palm at={yard.at(216.0, 8.0)} facing={-yard.facing} size={0.95 + 0.08 * wobble(style)}/>
+  <Palm at={yard.at(218.0, 46.0)} facing={-yard.facing} size={0.95 + 0.08 * wobble(style)}/>
   <House at={yard.house()} family={family}/>
-  <Bush at={yard.at(196.0, 78.0)} salt={style + 1}/>
 }
 
 view House(at: Point, family: Family) {

@@ -1,5 +1,5 @@
 // What everyone wears.
-import ../rules/cast { Family, Member }
+import ../rules/cast { Bystander, Family, Member }
 
 // Each of these is a class in inks.css.
 pub type Ink =
@@ -39,4 +39,20 @@ pub fn of_member(family: Family, member: Member) -> Look {
     :relative(:grandmother) => Look { hair: :gray_bun, clothes: :sari, top, bottom }
     :relative(:grandfather) => Look { hair: :bearded, clothes: :sarong, top: :tan, bottom }
   }
+}
+
+pub const astrologer = Look { hair: :bearded, clothes: :sarong, top: :straw, bottom: :straw }
+
+pub table of_bystander(bystander: Bystander) -> Look {
+  :drummer        => Look { hair: :turban, clothes: :sarong, top: :tan, bottom: :straw }
+  :coconut_seller => Look { hair: :moustached, clothes: :sarong, top: :tan, bottom: :green }
+  :aunt           => Look { hair: :bun, clothes: :sari, top: :lime, bottom: :pink }
+  :postman        => Look { hair: :cap, clothes: :shorts, top: :ochre, bottom: :ochre }
+  :headman        => Look { hair: :bearded, clothes: :sarong, top: :blue, bottom: :straw }
+  :kite_flier     => Look { hair: :cropped, clothes: :shorts, top: :straw, bottom: :blue, is_child: true }
+  :balloon_seller => Look { hair: :cropped, clothes: :sarong, top: :lime, bottom: :orange }
+  :hen_keeper     => Look { hair: :gray_bun, clothes: :sari, top: :yellow, bottom: :sky }
+  :uncle          => Look { hair: :moustached, clothes: :sarong, top: :sky, bottom: :blue }
+  :dancer         => Look { hair: :turban, clothes: :frock, top: :green, bottom: :yellow }
+  :carter         => Look { hair: :turban, clothes: :shorts, top: :tan, bottom: :blue }
 }

@@ -1,6 +1,7 @@
 // How a person stands. Angles are in degrees, for someone who faces right.
 import ../rules/cues { Cue, Mood }
 import ../scene/timing { arc, mix, progress, smooth, sway }
+import ./loads { Grip }
 
 // Both parts of an arm hang straight down at 0, point ahead at 90, and point up at 180.
 pub data Arm { upper: F64, lower: F64 }
@@ -56,7 +57,7 @@ fn distracted(cue: Cue, quirk: Int) -> Pose {
   }
 }
 
-pub fn astonished(jump: F64) -> Pose {
+fn astonished(jump: F64) -> Pose {
   Pose {
     hop: 12.0 * arc(jump),
     lean: -12.0,
@@ -76,5 +77,54 @@ pub fn dancing(cue: Cue, quirk: Int) -> Pose {
     near: Arm(-105.0, -160.0 - 20.0 * beat),
     far: Arm(105.0, 150.0 - 20.0 * beat),
     face: :laugh,
+  }
+}
+
+pub fn in_lane(grip: Grip, cue: Cue) -> Pose {
+  match cues.bystander(cue) {
+    :strolling => carrying(grip, cue)
+    :fallen => tumbling(cue)
+    :cheering => dancing(cue, 0)
+  }
+}
+
+fn carrying(grip: Grip, cue: Cue) -> Pose {
+  step = sway(cue, 56)
+  (near, far) = match grip {
+    :in_front => (Arm(15.0, 80.0 + 20.0 * step), Arm(60.0, 95.0 - 20.0 * step))
+    :on_head => (Arm(-20.0 * step, 10.0), Arm(135.0, 190.0))
+    :aloft => (Arm(-20.0 * step, 10.0), Arm(105.0, 170.0))
+  }
+
+  Pose { stride: 7.0 * step, hop: 1.5 * step.abs(), near, far }
+}
+
+// A backward somersault ends in a sit-down, and nobody is any the worse for it.
+fn tumbling(cue: Cue) -> Pose {
+  flight = progress(cue, cues.trips, cues.laps + 6)
+  seated = flight - smooth(progress(cue, cues.cheers - 24, cues.cheers))
+  Pose {
+    ..astonished(0.0),
+    hop: 52.0 * arc(flight) - 25.0 * seated,
+    spin: -360.0 * smooth(flight),
+    kick: 88.0 * seated,
+    nod: 10.0 * sway(cue, 60),
+  }
+}
+
+pub fn of_astrologer(cue: Cue) -> Pose {
+  if cue < cues.wakes {
+    return Pose { nod: 24.0, near: Arm(20.0, 100.0), far: Arm(35.0, 105.0) }
+  }
+
+  if cue < cues.trips { return astonished(progress(cue, cues.wakes, cues.dashes)) }
+  if cue < cues.turns {
+    return Pose { ..carrying(:aloft, 2 * cue), lean: 14.0, face: :gasp }
+  }
+
+  if cue < cues.cheers {
+    Pose { far: Arm(95.0, 160.0 + 20.0 * sway(cue, 24)), face: :gasp }
+  } else {
+    dancing(cue, 5)
   }
 }

@@ -6,17 +6,17 @@ import ../rules/plots { Plot }
 import ./point { Point }
 
 pub const width = 1840.0
-pub const height = 1160.0
+pub const height = 1230.0
 pub const horizon = 150.0
 
 const plot_width = 440.0
-const yard_depth = 138.0
+const yard_depth = 154.0
 
 pub fn column_x(column: Int) -> F64 { 260.0 + plot_width * F64(column) }
 
 // The middle of a lane, which winds a little.
 pub fn on_lane(lane: Int, x: F64) -> Point {
-  Point(x, 445.0 + 312.0 * F64(lane) + 19.0 * (x / 190.0 + 0.55 * F64(lane)).sin())
+  Point(x, 462.0 + 330.0 * F64(lane) + 19.0 * (x / 190.0 + 0.55 * F64(lane)).sin())
 }
 
 // A family stands on one side of its pot, so that there's no mistaking a turned head. `facing` is 1
