@@ -108,3 +108,43 @@ button:where(:not(.plain)):hover { background: var(--straw) }
 
 .trough input::-webkit-slider-thumb { appearance: none; width: var(--thumb); height: 60px }
 .trough input::-moz-range-thumb { width: var(--thumb); height: 60px; border: 0 }
+
+aside { grid-area: notes; display: flex; flex-direction: column; gap: 0.75rem; min-height: 0 }
+
+h2 {
+  color: var(--red);
+  font-size: 0.82rem;
+  font-variant-numeric: lining-nums;
+  font-weight: bold;
+  letter-spacing: 0.08em;
+  text-transform: uppercase;
+}
+
+.narration {
+  display: flex;
+  flex: 1;
+  flex-direction: column;
+  gap: 0.5rem;
+  min-height: 0;
+  padding-top: 0.7rem;
+  overflow-y: auto;
+  border-top: 3px double var(--black);
+}
+
+.narration > .sentence { font-size: clamp(1rem, 2.3vh, 1.4rem); line-height: 1.25 }
+
+.clause {
+  display: block;
+  width: 100%;
+  padding: 0.12em 0 0.12em 0.9em;
+  color: var(--faded);
+  font: inherit;
+  outline-offset: -2px;
+  text-align: start;
+  text-indent: -0.9em;
+  white-space: normal;
+}
+
+.clause:not(.inked) { font-style: italic }
+.clause.inked { color: var(--black) }
+.clause:hover { background: var(--straw) }

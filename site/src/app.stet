@@ -1,14 +1,35 @@
 import icons { Icon }
+import widgets/shortcuts { Command }
+import widgets/tooltips
+import ./narration { Narration }
 import ./player
 import ./print { Print }
 import ./timeline { Timeline }
 
+type Shortcut = step_back | toggle | step_on
+
+const commands: List<Command<Shortcut>> = [
+  Command { id: :step_back, label: "Previous event", keys: "j" },
+  Command { id: :toggle, label: "Play or pause", keys: "k" },
+  Command { id: :step_on, label: "Next event", keys: "l" },
+]
+
+fn run(shortcut: Shortcut) {
+  match shortcut {
+    :step_back => player.step_back()
+    :toggle => player.toggle()
+    :step_on => player.step_on()
+  }
+}
+
 view Page() {
-  <main>
+  var keys = shortcuts.Listener()
+
+  <main on.keydown={if @keys.press(event, commands) is some(shortcut) { run(shortcut) }}>
     <header>
       <h1>"Everyone Missed the " <em>"Milk"</em></h1>
       <p>
-        "It's New Year morning in a Sri Lankan village, and twelve families are watching for the "
+        "It’s New Year morning in a Sri Lankan village, and twelve families are watching for the "
         "milk to boil over for luck. " <b>"Drag the froth"</b> " to see how that goes."
       </p>
     </header>
@@ -16,9 +37,11 @@ view Page() {
       <div class="block"><Print day={player.day} time={player.time}/></div>
     </div>
     <Timeline/>
+    <aside><Narration/></aside>
     <footer>
       <span class="edition">"Morning no. {player.seed}"</span>
       <button on.click={player.shuffle()}><Icon name={icons.shuffle}/>"Another morning"</button>
     </footer>
+    <tooltips.Tooltips/>
   </main>
 }

@@ -2,6 +2,7 @@
 import router
 import ./rules/clock { Time }
 import ./rules/morning { Morning }
+import ./rules/story
 
 const seconds_per_ms = 0.06
 
@@ -19,6 +20,9 @@ pub fn seek(seconds: Int) {
   pause()
   @time = clock.nearest(seconds)
 }
+
+pub fn step_back() { seek(story.stop_before(@day, @time)) }
+pub fn step_on() { seek(story.stop_after(@day, @time)) }
 
 pub fn pause() { @is_playing = false }
 

@@ -14,11 +14,29 @@ pub view Timeline() {
   <div class="timeline">
     <div class="transport">
       <button
+        aria-label="Previous event"
+        data-tip="Previous event"
+        data-tip-keys="J"
+        on.click={player.step_back()}
+      >
+        <Icon name={icons.chevron_left}/>
+      </button>
+      <button
         class="play"
+        data-tip="Play or pause"
+        data-tip-keys="K"
         aria-label={if player.is_playing { "Pause" } else { "Play" }}
         on.click={player.toggle()}
       >
         <Icon name={if player.is_playing { icons.pause } else { icons.play }}/>
+      </button>
+      <button
+        aria-label="Next event"
+        data-tip="Next event"
+        data-tip-keys="L"
+        on.click={player.step_on()}
+      >
+        <Icon name={icons.chevron_right}/>
       </button>
       <span class="clock">"{clock.reading(player.time)}" <small>" a.m."</small></span>
     </div>
