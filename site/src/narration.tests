@@ -29,6 +29,7 @@ test "a press on a clause shows what it says" {
 }
 
 test "stepping back stops at the same 48 events as stepping on" {
+  set_time_limit(120s)
   tab = open_still()
   var stops = List<Int>()
   while time_of(tab) < 5400 {

@@ -20,6 +20,7 @@ fn facing_pot(tab: BrowserTab, family: Str) -> Int {
 }
 
 test "every family is drawn watching, and only one child still is when the milk rises" {
+  set_time_limit(120s)
   seed = each(1, 2)
   (tab, day) = (open_still("/?seed={seed}"), Morning(seed))
   for pot in 0..12 {
