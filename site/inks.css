@@ -70,3 +70,8 @@
 
 .speech { fill: var(--black); stroke: none; font: italic bold 18px var(--font-sans); text-anchor: middle }
 .wake { stroke: var(--yellow); stroke-width: 4; stroke-dasharray: 9 11 }
+
+.thread { stroke: var(--yellow); stroke-width: 7 }
+.thread-edge { stroke-width: 12 }
+.veil { fill: var(--black); fill-opacity: 0.5; stroke: none }
+.medal text { fill: var(--black); stroke: none; font: bold 27px var(--font-sans); text-anchor: middle }

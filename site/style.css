@@ -148,3 +148,23 @@ h2 {
 .clause:not(.inked) { font-style: italic }
 .clause.inked { color: var(--black) }
 .clause:hover { background: var(--straw) }
+
+.advice { margin-top: auto; color: var(--faded); font-size: 0.9rem }
+.narration > header { display: flex; justify-content: space-between }
+.inquest { display: grid; gap: 0.6rem; margin: 0; padding: 0; overflow-y: auto; font-size: 0.95rem; line-height: 1.15 }
+.inquest li { display: grid; grid-template-columns: auto 1fr; gap: 0.5rem; margin: 0 }
+
+.step {
+  display: grid;
+  place-items: center;
+  width: 1.6rem;
+  height: 1.6rem;
+  background: var(--yellow);
+  border: 2px solid var(--black);
+  border-radius: 50%;
+  font-weight: bold;
+}
+
+.overlay { position: absolute; inset: 0; width: 100%; user-select: none }
+.target { fill: transparent; stroke: none; outline: none; cursor: pointer }
+.target:focus-visible { stroke: var(--yellow); stroke-width: 5 }

@@ -2,16 +2,19 @@ import icons { Icon }
 import widgets/shortcuts { Command }
 import widgets/tooltips
 import ./narration { Narration }
+import ./overlay { Overlay }
 import ./player
 import ./print { Print }
 import ./timeline { Timeline }
+import ./tracing
 
-type Shortcut = step_back | toggle | step_on
+type Shortcut = step_back | toggle | step_on | untrace
 
 const commands: List<Command<Shortcut>> = [
   Command { id: :step_back, label: "Previous event", keys: "j" },
   Command { id: :toggle, label: "Play or pause", keys: "k" },
   Command { id: :step_on, label: "Next event", keys: "l" },
+  Command { id: :untrace, label: "Stop tracing", keys: "escape" },
 ]
 
 fn run(shortcut: Shortcut) {
@@ -19,6 +22,7 @@ fn run(shortcut: Shortcut) {
     :step_back => player.step_back()
     :toggle => player.toggle()
     :step_on => player.step_on()
+    :untrace => tracing.clear()
   }
 }
 
@@ -34,7 +38,10 @@ view Page() {
       </p>
     </header>
     <div class="sheet">
-      <div class="block"><Print day={player.day} time={player.time}/></div>
+      <div class="block">
+        <Print day={player.day} time={player.time} traced={tracing.pots}/>
+        <Overlay/>
+      </div>
     </div>
     <Timeline/>
     <aside><Narration/></aside>

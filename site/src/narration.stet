@@ -1,10 +1,34 @@
 // The words beside the print.
+import icons { Icon }
 import ./player
 import ./rules/chain { Pot }
 import ./rules/plots
 import ./rules/story
+import ./tracing
 
 pub view Narration() {
+  if tracing.pots.first() is some(pot) { <Inquest key={pot} pot={pot}/> } else { <Commentary/> }
+}
+
+view Inquest(pot: Pot) {
+  <section class="narration">
+    <header>
+      <h2>"Why the {story.family_name(player.day, pot)} miss it"</h2>
+      if tracing.pinned is not none {
+        <button class="plain" aria-label="Stop tracing" on.click={tracing.clear()}>
+          <Icon name={icons.x}/>
+        </button>
+      }
+    </header>
+    <ol class="inquest" reversed>
+      for i, link in tracing.pots key link {
+        <li><span class="step">{tracing.pots.size - i}</span><Sentence pot={link}/></li>
+      }
+    </ol>
+  </section>
+}
+
+view Commentary() {
   live pot = story.current_pot(player.day, player.time)
 
   <section class="narration">
@@ -17,6 +41,9 @@ pub view Narration() {
     } else {
       <Sentence pot={@pot}/>
     }
+    <p class="advice">
+      "Point at a pot to trace the mishaps that led to it. Press it to keep the trail while you scrub."
+    </p>
   </section>
 }
 

@@ -5,12 +5,14 @@ import ./art/houses { Homestead }
 import ./art/milk { Milk }
 import ./art/mishaps { Commotion }
 import ./art/sky { Horizon, Sky }
+import ./art/thread { Thread }
+import ./rules/chain { Pot }
 import ./rules/clock { Time }
 import ./rules/morning { Morning }
 import ./rules/plots
 import ./scene/layout
 
-pub view Print(day: Morning, time: Time) {
+pub view Print(day: Morning, time: Time, traced: [Pot]) {
   live yards = List.filled_by(plots.count, pot => layout.yard(day, pot))
 
   <svg class="print woodcut" viewBox="0 0 {layout.width} {layout.height}">
@@ -21,6 +23,7 @@ pub view Print(day: Morning, time: Time) {
     for pot, yard in @yards key pot {
       <Homestead yard={yard} family={day.household(pot).family}/>
     }
+    <Thread day={day} pots={traced}/>
     for pot, yard in @yards key pot {
       <Gathering day={day} pot={pot} yard={yard} time={time}/>
     }

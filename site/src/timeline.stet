@@ -7,6 +7,7 @@ import ./rules/plots
 import ./scene/carve { wobble }
 import ./scene/point { tenths }
 import ./scene/timing { sway }
+import ./tracing
 
 const arrow_step = 10
 
@@ -67,6 +68,7 @@ view Trough() {
     for pot in 0..plots.count {
       spills_at = player.day.chain.spills_at(pot)
       <svg class="marker" x={percent(spills_at)} y="34">
+        if tracing.pots.has(pot) { <circle class="yellow traced" cy="-4" r="19"/> }
         <path class="orange" d="M-8-7C-19 2-10 11 0 11S19 2 8-7l2-3h-20Z"/>
         if player.time >= spills_at {
           <path

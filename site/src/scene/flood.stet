@@ -18,45 +18,40 @@ pub fn pool_radius(cue: Cue) -> F64 {
 // A trickle from a hearth to a lane.
 pub data Runnel { from: Point, to: Point, lane: Int, leaves: Int, arrives: Int, is_lure: Bool }
 
-// There's a runnel to lure each animal. A spill that lures nobody seeps out so slowly that it only
-// reaches its lane when the last mishap is over.
 pub fn runnels(day: Morning) -> List<Runnel> {
+  causes = List.filled_by(plots.count, pot => day.chain.cause(pot))
   var all = List<Runnel>()
-  for source in 0..plots.count {
-    yard = layout.yard(day, source)
-    lane = plots.row(day.chain.plot(source))
-    seep = Runnel {
-      from: yard.hearth(),
-      to: layout.on_lane(lane, yard.at(110.0, 0.0).x),
-      lane,
-      leaves: day.chain.spills_at(source) + 10,
-      arrives: day.chain.spills_at(plots.count - 1) + cues.cheers,
-      is_lure: false,
-    }
-
-    lures = lures_from(day, source, seep)
-    if lures.is_empty() { all.push(seep) } else { all.append(lures) }
+  for pot in 0..plots.count {
+    if causes[pot] is some(cause) { all.push(lure(day, cause, pot)) }
+    if not causes.has(pot) { all.push(seep(day, pot)) }
   }
 
   all
 }
 
-fn lures_from(day: Morning, source: Pot, seep: Runnel) -> List<Runnel> {
-  var lures = List<Runnel>()
-  for pot in 0..plots.count {
-    if day.chain.cause(pot) != source { continue }
-    crossing = layout.crossing(day, source, pot)
-    arrives = day.chain.spills_at(pot) + cues.wakes
-    lures.push(Runnel {
-      ..seep,
-      to: crossing.puddle(),
-      lane: crossing.lane,
-      arrives,
-      is_lure: true,
-    })
+// The milk from `cause` that wakes the animal in `pot`'s mishap.
+pub fn lure(day: Morning, cause: Pot, pot: Pot) -> Runnel {
+  crossing = layout.crossing(day, cause, pot)
+  Runnel {
+    ..seep(day, cause),
+    to: crossing.puddle(),
+    lane: crossing.lane,
+    arrives: day.chain.spills_at(pot) + cues.wakes,
+    is_lure: true,
   }
+}
 
-  lures
+// Milk that lures nobody is so slow that it only reaches its lane when the last mishap is over.
+fn seep(day: Morning, pot: Pot) -> Runnel {
+  (yard, lane) = (layout.yard(day, pot), plots.row(day.chain.plot(pot)))
+  Runnel {
+    from: yard.hearth(),
+    to: layout.on_lane(lane, yard.at(110.0, 0.0).x),
+    lane,
+    leaves: day.chain.spills_at(pot) + 10,
+    arrives: day.chain.spills_at(plots.count - 1) + cues.cheers,
+    is_lure: false,
+  }
 }
 
 pub fn Runnel.share_run(self, time: Time) -> F64 { progress(time, @leaves, @arrives) }
@@ -65,7 +60,7 @@ pub fn Runnel.share_run(self, time: Time) -> F64 { progress(time, @leaves, @arri
 pub fn Runnel.at(self, share: F64) -> Point {
   bend = Point(@from.x, @from.toward(@to, 0.75).y)
   meander = (@to - @from).sideways() * (11.0 * arc(share) * (11.0 * share + @to.x).sin())
-  @from.toward(bend, share).toward(bend.toward(@to, share), share) + meander
+  @from.curving(bend, @to, share) + meander
 }
 
 // The stretch of a lane that one runnel has covered.

@@ -11,6 +11,11 @@ pub fn Point.length(self) -> F64 { (@x * @x + @y * @y).sqrt() }
 
 pub fn Point.toward(self, other: Point, share: F64) -> Point { self + (other - self) * share }
 
+// Like `toward`, along a curve that's pulled out of line by `bend`.
+pub fn Point.curving(self, bend: Point, to: Point, share: F64) -> Point {
+  @toward(bend, share).toward(bend.toward(to, share), share)
+}
+
 // A step of length one, at a right angle to this one.
 pub fn Point.sideways(self) -> Point { Point(@y, -@x) / max(@length(), 0.0001) }
 

@@ -40,7 +40,7 @@ pub fn load(crossing: Crossing, yard: Yard, cue: Cue) -> Point {
 
   bend = Point(gate.x, start.toward(gate, 0.2).y)
   share = progress(cue, cues.trips, cues.turns)
-  start.toward(bend, share).toward(bend.toward(gate, share), share)
+  start.curving(bend, gate, share)
 }
 
 pub fn astrologer(yard: Yard, cue: Cue) -> Point {
