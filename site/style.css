@@ -69,7 +69,14 @@ button:where(:not(.plain)) {
 button:where(:not(.plain)):hover { background: var(--straw) }
 
 .sheet { grid-area: sheet; container-type: size; display: grid; place-items: center }
-.block { position: relative; width: min(100cqw, 100cqh * 1840 / 1230) }
+
+.block {
+  position: relative;
+  container-type: size;
+  width: min(100cqw, 100cqh * 1840 / 1230);
+  height: min(100cqh, 100cqw * 1230 / 1840);
+}
+
 .print { display: block; width: 100%; user-select: none }
 
 .timeline { grid-area: timeline; display: flex; align-items: center; gap: 0.25rem }
@@ -168,3 +175,8 @@ h2 {
 .overlay { position: absolute; inset: 0; width: 100%; user-select: none }
 .target { fill: transparent; stroke: none; outline: none; cursor: pointer }
 .target:focus-visible { stroke: var(--yellow); stroke-width: 5 }
+
+.layers { position: relative; width: min(100cqw, 100cqh * 1840 / 1230) }
+.following .zoomable-picture { transition: none }
+.follow { position: absolute; bottom: 0.5rem; left: 0.5rem }
+.follow[aria-pressed="true"] { background: var(--yellow) }

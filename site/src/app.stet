@@ -1,10 +1,9 @@
 import icons { Icon }
 import widgets/shortcuts { Command }
 import widgets/tooltips
+import ./lens { Lens }
 import ./narration { Narration }
-import ./overlay { Overlay }
 import ./player
-import ./print { Print }
 import ./timeline { Timeline }
 import ./tracing
 
@@ -37,12 +36,7 @@ view Page() {
         "milk to boil over for luck. " <b>"Drag the froth"</b> " to see how that goes."
       </p>
     </header>
-    <div class="sheet">
-      <div class="block">
-        <Print day={player.day} time={player.time} traced={tracing.pots}/>
-        <Overlay/>
-      </div>
-    </div>
+    <div class="sheet"><Lens/></div>
     <Timeline/>
     <aside><Narration/></aside>
     <footer>

@@ -1,0 +1,38 @@
+import test_tabs { BrowserTab, css, wait }
+import ./helpers { open_still, scrub }
+
+with test_tabs
+
+fn is_in_frame(tab: BrowserTab, family: Str) -> Bool {
+  tab.bounding_box(css("[data-family={family}] .hearth")).overlaps(tab.bounding_box(css(".block")))
+}
+
+test "following keeps the pot that's going in the frame, and a second press shows everything" {
+  tab = open_still()
+  tab.click("Follow closely")
+  scrub(tab, 330)
+  expect is_in_frame(tab, "weerasinghe") and not is_in_frame(tab, "herath")
+  scrub(tab, 2350)
+  expect is_in_frame(tab, "herath") and not is_in_frame(tab, "weerasinghe")
+  tab.click("Follow closely")
+  expect is_in_frame(tab, "herath") and is_in_frame(tab, "weerasinghe")
+}
+
+test "zooming by hand takes over from following" {
+  tab = open_still()
+  tab.click("Follow closely")
+  expect tab.attribute("Follow closely", "aria-pressed") == "true"
+  tab.click("Zoom in")
+  wait(1s)
+  scrub(tab, 2350)
+  expect tab.attribute("Follow closely", "aria-pressed") == "false"
+    and not is_in_frame(tab, "herath")
+}
+
+test "a pot can be pressed from close up" {
+  tab = open_still()
+  tab.click("Follow closely")
+  expect is_in_frame(tab, "weerasinghe")
+  tab.click("The Weerasinghes’ pot")
+  expect tab.is_visible("Stop tracing")
+}
