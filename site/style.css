@@ -33,6 +33,7 @@ main > header { grid-area: title }
 main > header p { margin-top: 0.6rem; font-size: 0.95rem }
 
 h1 {
+  position: relative;
   padding: 0.6rem 0.9rem 0.7rem;
   background: var(--indigo);
   color: var(--yellow);
@@ -180,3 +181,37 @@ h2 {
 .following .zoomable-picture { transition: none }
 .follow { position: absolute; bottom: 0.5rem; left: 0.5rem }
 .follow[aria-pressed="true"] { background: var(--yellow) }
+
+.notice {
+  display: grid;
+  grid-template-columns: 1fr auto;
+  gap: 0.25rem;
+  align-items: baseline;
+  padding: 0.6rem 0.75rem;
+  background: var(--straw);
+  border: 2px solid var(--black);
+  outline: none;
+  font-size: 0.95rem;
+}
+
+.notice h2 { color: var(--rust) }
+.notice p { grid-column: 1 / -1; min-height: 2lh }
+.notice button { display: inline; font-weight: bold; text-decoration: underline }
+.hint { display: block }
+
+.seal {
+  position: absolute;
+  top: -0.35rem;
+  left: -0.7rem;
+  padding: 0.2em 0.4em;
+  background: var(--red);
+  color: var(--paper);
+  border: 2px solid var(--black);
+  font-size: 0.62em;
+  rotate: -12deg;
+}
+
+dialog.prize { width: min(34rem, 94vw, 80dvh); background: var(--paper); color: var(--black); border: 3px solid var(--black); text-align: center }
+.prize svg { display: block; width: 100%; border: 3px solid var(--black) }
+.prize h2 { margin: 0.8rem 0 0.3rem; font-size: 1.9rem; letter-spacing: 0; text-transform: none }
+.prize footer { display: flex; flex-wrap: wrap; justify-content: center; gap: 0.5rem; margin-top: 1rem }

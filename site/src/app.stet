@@ -4,6 +4,8 @@ import widgets/tooltips
 import ./lens { Lens }
 import ./narration { Narration }
 import ./player
+import ./prize { Notice, Prize }
+import ./search
 import ./timeline { Timeline }
 import ./tracing
 
@@ -30,7 +32,10 @@ view Page() {
 
   <main on.keydown={if @keys.press(event, commands) is some(shortcut) { run(shortcut) }}>
     <header>
-      <h1>"Everyone Missed the " <em>"Milk"</em></h1>
+      <h1>
+        if search.is_found { <span class="seal">"Almost "</span> }
+        "Everyone Missed the " <em>"Milk"</em>
+      </h1>
       <p>
         "It’s New Year morning in a Sri Lankan village, and twelve families are watching for the "
         "milk to boil over for luck. " <b>"Drag the froth"</b> " to see how that goes."
@@ -38,11 +43,12 @@ view Page() {
     </header>
     <div class="sheet"><Lens/></div>
     <Timeline/>
-    <aside><Narration/></aside>
+    <aside><Narration/><Notice/></aside>
     <footer>
       <span class="edition">"Morning no. {player.seed}"</span>
       <button on.click={player.shuffle()}><Icon name={icons.shuffle}/>"Another morning"</button>
     </footer>
+    if search.is_prize_open { <Prize/> }
     <tooltips.Tooltips/>
   </main>
 }

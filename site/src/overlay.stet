@@ -1,17 +1,26 @@
 // A clear sheet over the print, for whatever can be pointed at and whatever that brings up.
+import ./art/marks { Speech }
 import ./art/thread { Veil }
 import ./player
 import ./rules/chain { Pot }
+import ./rules/hunt { Verdict }
 import ./rules/plots
 import ./rules/story
 import ./scene/carve { placed }
 import ./scene/layout
+import ./scene/point { Point }
+import ./search { Guess }
 import ./tracing
 
 pub view Overlay() {
   <svg class="overlay woodcut" viewBox="0 0 {layout.width} {layout.height}">
     if not tracing.pots.is_empty() { <Veil day={player.day} pots={tracing.pots}/> }
-    for pot in 0..plots.count { <PotTarget pot={pot}/> }
+    if search.is_found { <Garland/> }
+    if search.guess is some(guess) { <Reply guess={guess}/> }
+    for pot in 0..plots.count {
+      <PotTarget pot={pot}/>
+      <GirlTarget pot={pot}/>
+    }
   </svg>
 }
 
@@ -29,13 +38,46 @@ view PotTarget(pot: Pot) {
   />
 }
 
+view GirlTarget(pot: Pot) {
+  (yard, family) = (layout.yard(player.day, pot), player.day.household(pot).family)
+
+  <Target
+    aria-label="{family.girl} {family.surname}"
+    transform={placed(yard.girl(), facing: yard.facing)}
+    d="M-30-84H30V10H-30Z"
+    on.press={search.pick(pot)}
+  />
+}
+
+table reply(verdict: Verdict) -> Str {
+  :too_soon    => "It’s not ready yet!"
+  :looked_away => "Ooh, what’s that?"
+  :found       => "I saw it! I saw it!"
+  :too_late    => "Happy New Year!"
+}
+
+view Reply(guess: Guess) {
+  yard = layout.yard(player.day, guess.pot)
+
+  <Speech at={yard.girl() - Point(0.0, 112.0)} facing={yard.facing} words={reply(guess.verdict)}/>
+}
+
+const garland = carve.burst(28, 54.0, 63.0) + "M49 0a49 49 0 1 0 0 .1Z"
+
+// Once she's found, she keeps a ring of sun round her all morning.
+view Garland() {
+  at = layout.yard(player.day, player.day.witness).girl() - Point(0.0, 38.0)
+
+  <path class="yellow garland" transform={placed(at)} d={garland}/>
+}
+
 view Target(on.press, ...path) {
   <path
     class="target"
     role="button"
     tabindex="0"
     on.click={on.press()}
-    on.keydown.enter={on.press()}
+    on.keydown.enter.prevent={on.press()}
     on.keydown.space.prevent={on.press()}
     ...
   />

@@ -1,0 +1,44 @@
+// The search for the one girl who sees her family's milk rise.
+import ./cast { Relative }
+import ./chain { Pot }
+import ./clock { Time }
+import ./cues
+import ./morning { Morning }
+import ./plots
+
+pub type Verdict = too_soon | looked_away | found | too_late
+
+// She has to be caught in the act. At any other time she gets the same answer as every other girl,
+// so pressing all twelve gives nothing away.
+pub fn judge(day: Morning, pot: Pot, time: Time) -> Verdict {
+  claim if result == :found { pot == day.witness }
+  claim if pot == day.witness { result != :looked_away }
+  claim if pot == day.witness and cues.milk(day.cue(pot, time)) == :rising { result == :found }
+  claim if result == :found {
+    every relative: Relative { day.mood(pot, :relative(relative), time) == :distracted }
+  }
+
+  match cues.family(day.cue(pot, time)) {
+    :watching => :too_soon
+    :distracted => if pot == day.witness { :found } else { :looked_away }
+    :astonished | :celebrating => :too_late
+  }
+}
+
+const pots_in_hint = 3
+
+table row_name(row: Int) -> Str {
+  0    => "top"
+  1    => "middle"
+  else => "bottom"
+}
+
+pub fn hints(day: Morning) -> List<Text> {
+  first = day.witness - day.witness % pots_in_hint
+  from = clock.nearest(day.chain.spills_at(first) + cues.turns)
+  until = clock.nearest(day.chain.spills_at(first + pots_in_hint - 1) + cues.turns_back)
+  [
+    "Her milk rises between {clock.reading(from)} and {clock.reading(until)}.",
+    "She lives in the {row_name(plots.row(day.chain.plot(day.witness)))} row.",
+  ]
+}

@@ -1,0 +1,82 @@
+import test_tabs { BrowserTab, css, wait }
+import ./helpers { open_still, scrub, time_of }
+
+with test_tabs
+
+// In the first morning she's Kumari Gamage, of the middle row, whose pot spills at 7:15.
+const witness = "Kumari Gamage"
+const her_moment = 2700
+
+fn find_her(tab: BrowserTab) {
+  scrub(tab, her_moment)
+  tab.click(witness)
+}
+
+fn notice(tab: BrowserTab) -> Text { tab.texts(css(".notice p")).join("") }
+
+test "catching her in the act wins her print, and corrects the title" {
+  tab = open_still()
+  expect tab.texts(css("h1")) == ["Everyone Missed the Milk"]
+  find_her(tab)
+  expect tab.is_visible("Kumari saw it.")
+    and tab.has_text(css(".prize p"), "At 7:15, while every other Gamage")
+  expect tab.count(css(".prize .person")) == 4
+    and tab.count(css(".prize .person[transform*='scale(-']")) == 3
+  tab.click("Back to the village")
+  expect tab.is_visible(css("h1 .seal")) and tab.count(css(".garland")) == 1
+  scrub(tab, 0)
+  tab.click("See her print")
+  expect tab.count(css(".prize [data-milk=rising]")) == 1
+}
+
+test "a girl who has turned round isn't the one, and her answer goes when time moves" {
+  tab = open_still()
+  scrub(tab, 300)
+  tab.click("Hiruni Weerasinghe")
+  expect notice(tab) == "It isn’t Hiruni, who has turned round with all the rest."
+  expect tab.texts(css(".overlay .speech")) == ["Ooh, what’s that?"]
+    and tab.count(css(".seal")) == 0
+  scrub(tab, 310)
+  expect tab.count(css(".overlay .speech")) == 0
+  scrub(tab, 300)
+  expect tab.count(css(".overlay .speech")) == 0
+}
+
+test "pressing her too soon or too late wins nothing, but offers the right moment" {
+  (time, word) = each((100, "soon"), (5000, "late"))
+  tab = open_still()
+  scrub(tab, time)
+  tab.click(witness)
+  expect notice(tab).starts_with("It’s too {word} to tell about Kumari.")
+    and tab.count(css(".prize")) == 0
+  tab.click("Go to her moment")
+  tab.press_in(witness, "enter")
+  expect tab.is_visible("Kumari saw it.")
+}
+
+test "pressing a girl stops the morning, so that her answer can be read" {
+  tab = open_still()
+  tab.click("Play")
+  tab.click(witness)
+  stopped_at = time_of(tab)
+  wait(1s)
+  expect time_of(tab) == stopped_at and tab.is_visible("Go to her moment")
+}
+
+test "there are two hints, given one at a time" {
+  tab = open_still()
+  tab.click("Hint")
+  expect tab.texts(css(".hint")) == ["Her milk rises between 7:14 and 7:30."]
+  tab.click("Hint")
+  expect tab.texts(css(".hint"))[1] == "She lives in the middle row." and not tab.is_visible("Hint")
+}
+
+test "a new morning starts a new search, and Back returns to the solved one" {
+  tab = open_still()
+  tab.click("Hint")
+  find_her(tab)
+  tab.click("Hunt in a new morning")
+  expect tab.count(css(".prize, .seal, .garland, .hint, .speech")) == 0
+  tab.back()
+  expect tab.is_visible("Kumari Gamage never looked away.")
+}
