@@ -215,3 +215,14 @@ dialog.prize { width: min(34rem, 94vw, 80dvh); background: var(--paper); color: 
 .prize svg { display: block; width: 100%; border: 3px solid var(--black) }
 .prize h2 { margin: 0.8rem 0 0.3rem; font-size: 1.9rem; letter-spacing: 0; text-transform: none }
 .prize footer { display: flex; flex-wrap: wrap; justify-content: center; gap: 0.5rem; margin-top: 1rem }
+
+/* The grain has a layer of its own, so that it isn't worked out again for each frame. */
+.block::after, h1::after {
+  content: "";
+  position: absolute;
+  inset: 0;
+  background: url(./grain.svg) 0 0 / 400px;
+  opacity: 0.55;
+  pointer-events: none;
+  will-change: transform;
+}

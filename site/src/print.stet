@@ -1,10 +1,11 @@
 // The whole print. It's given a morning and a time, and has no state of its own.
 import ./art/families { Gathering }
-import ./art/ground { Ground }
+import ./art/ground { Ground, Margin }
 import ./art/houses { Homestead }
 import ./art/milk { Milk }
 import ./art/mishaps { Commotion }
 import ./art/sky { Horizon, Sky }
+import ./art/tank { Tank }
 import ./art/thread { Thread }
 import ./rules/chain { Pot }
 import ./rules/clock { Time }
@@ -18,6 +19,7 @@ pub view Print(day: Morning, time: Time, traced: [Pot]) {
   <svg class="print woodcut" viewBox="0 0 {layout.width} {layout.height}">
     <Sky time={time}/>
     <Ground yards={@yards}/>
+    <Tank time={time}/>
     <Milk day={day} yards={@yards} time={time}/>
     <Horizon/>
     for pot, yard in @yards key pot {
@@ -30,5 +32,6 @@ pub view Print(day: Morning, time: Time, traced: [Pot]) {
     for pot, yard in @yards key pot {
       <Commotion day={day} pot={pot} yard={yard} time={time}/>
     }
+    <Margin/>
   </svg>
 }

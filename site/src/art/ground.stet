@@ -11,13 +11,63 @@ pub view Ground(yards: [Yard]) {
     <path class="green" d={grass()}/>
   </g>
   for i, yard in yards key i {
-    <path class="red bold" d={swept_earth(yard)}/>
+    <path class="blue fine" d={fence(yard)}/>
+    <g class="red"><OffRegister d={swept_earth(yard)}/></g>
     <path class="rust unlined" d={broom_marks(yard)}/>
   }
   for lane in 0..plots.rows {
-    <path class="rust bold" d={roadway(lane)}/>
+    <g class="rust"><OffRegister d={roadway(lane)}/></g>
     <path class="red unlined" d={ruts(lane)}/>
   }
+}
+
+// Blocks that are printed by hand never quite line up, so the one below peeps out along one edge.
+view OffRegister(d: Str) {
+  <path class="ochre unlined" d={d}/>
+  <path class="unlined" transform="translate(2 3.5)" d={d}/>
+  <path class="line bold" d={d}/>
+}
+
+// The block's edge is chipped, and milk that reaches it runs straight out into the margin.
+pub view Margin() {
+  <path
+    class="milk unlined"
+    fill-rule="evenodd"
+    d="M-9-9H{width + 9.0}V{height + 9.0}H-9Z{chipped_edge()}"
+  />
+}
+
+fn chipped_edge() -> Text {
+  corners = [
+    Point(4.0, 4.0),
+    Point(width - 4.0, 4.0),
+    Point(width - 4.0, height - 4.0),
+    Point(4.0, height - 4.0),
+  ]
+  edge = List.filled_by(400, i => {
+    side = i / 100
+    chip = Point(wobble(i).powi(3), wobble(i + 400).powi(3)) * 3.2
+    corners[side].toward(corners[(side + 1) % 4], F64(i % 100) / 100.0) + chip
+  })
+
+  carve.outline(edge)
+}
+
+// A fence of sticks runs along the back of each yard.
+fn fence(yard: Yard) -> Text {
+  var path = gouge(yard.at(-140.0, -102.0), yard.at(110.0, -102.0), 4.0)
+  for stick in -9..=7 {
+    x = 14.0 * F64(stick)
+    path.add(
+      gouge(
+        yard.at(x, -70.0),
+        yard.at(x + 5.0 * wobble(stick), -120.0 + 5.0 * wobble(stick + 20)),
+        5.0,
+      )
+    )
+  }
+
+  path
 }
 
 // The plank shows through the ink in long wavering lines.

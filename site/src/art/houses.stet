@@ -14,8 +14,27 @@ pub view Homestead(yard: Yard, family: Family) {
     <Banana at={yard.at(-156.0, -62.0)} facing={yard.facing}/>
   }
   <Bush at={yard.at(-200.0, -92.0)} salt={style}/>
-  <Palm at={yard.at(218.0, 46.0)} facing={-yard.facing} size={0.95 + 0.08 * wobble(style)}/>
   <House at={yard.house()} family={family}/>
+  <Palm at={yard.at(208.0, 28.0)} facing={yard.facing} size={0.95 + 0.08 * wobble(style)}/>
+  <Feast at={yard.at(148.0, 46.0)} facing={yard.facing}/>
+}
+
+// Milk rice is laid out on a banana leaf, beside a brass lamp.
+view Feast(at: Point, facing: F64) {
+  <g transform={placed(at, facing: facing)}>
+    <path class="ochre" d="M-42 12-30-12H34L42 12Z"/>
+    <path class="line fine" d="M-35 11l10-22M36 11 29-11"/>
+    <path class="green" d="M-29 2Q-10-16 12 0Q-8 14-29 2Z"/>
+    <path class="straw fine" d="M-21 0l6-4 6 4-6 4ZM-9 0l6-4 6 4-6 4ZM-15-5l6-4 6 4-6 4Z"/>
+    <path
+      class="yellow"
+      d="M13 5q7-3 7-9v-8l-3-3 3-3v-7q-9 0-10-6H34q-1 6-10 6v7l3 3-3 3v8q0 6 7 9Z"
+    />
+    <path
+      class="orange fine"
+      d="M12-31q-5-5 0-12q5 7 0 12ZM22-31q-5-7 0-16q5 9 0 16ZM32-31q-5-5 0-12q5 7 0 12Z"
+    />
+  </g>
 }
 
 view House(at: Point, family: Family) {

@@ -66,7 +66,9 @@ pub view Horizon() {
   for i, (x, reach, rise) in near_hills key i {
     <g class="green"><Hill x={x} reach={reach} rise={rise}/></g>
   }
-  for i in 0..17 {
+
+  // There's a gap in the palms where the sun comes up.
+  for i in 0..17 if i is not 4 | 5 {
     at = Point(30.0 + 112.0 * F64(i) + 40.0 * wobble(i), horizon + 4.0)
     <Palm at={at} facing={wobble(i + 9).sign()} size={0.4 + 0.08 * wobble(i + 30)}/>
   }

@@ -64,7 +64,7 @@ pub view Veil(day: Morning, pots: [Pot]) {
   </mask>
   <rect class="veil" mask="url(#traced)" width={width} height={height}/>
   for i, pot in pots key pot {
-    <g class="medal" data-pot={pot} transform={placed(layout.yard(day, pot).at(96.0, 24.0))}>
+    <g class="medal" data-pot={pot} transform={placed(layout.yard(day, pot).at(84.0, 22.0))}>
       <circle class="yellow bold" r="21"/>
       <text y="9">{pots.size - i}</text>
     </g>
