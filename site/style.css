@@ -217,7 +217,7 @@ dialog.prize { width: min(34rem, 94vw, 80dvh); background: var(--paper); color: 
 .prize footer { display: flex; flex-wrap: wrap; justify-content: center; gap: 0.5rem; margin-top: 1rem }
 
 /* The grain has a layer of its own, so that it isn't worked out again for each frame. */
-.block::after, h1::after {
+.block::after, .prize::after, h1::after {
   content: "";
   position: absolute;
   inset: 0;

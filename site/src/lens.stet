@@ -7,6 +7,7 @@ import ./player
 import ./print { Print }
 import ./scene/camera
 import ./scene/layout
+import ./search
 import ./tracing
 
 // A close-up shows about this many square units of the print, which is a yard and its surroundings.
@@ -68,7 +69,12 @@ pub view Lens() {
   <div class="block" class.following={@is_following}>
     <Zoomable label="The village" fills most={6.0} zoom={edit @zoom}>
       <div class="layers">
-        <Print day={player.day} time={player.time} traced={tracing.pots}/>
+        <Print
+          day={player.day}
+          time={player.time}
+          traced={tracing.pots}
+          is_found={search.is_found}
+        />
         <Overlay/>
       </div>
     </Zoomable>

@@ -15,7 +15,6 @@ import ./tracing
 pub view Overlay() {
   <svg class="overlay woodcut" viewBox="0 0 {layout.width} {layout.height}">
     if not tracing.pots.is_empty() { <Veil day={player.day} pots={tracing.pots}/> }
-    if search.is_found { <Garland/> }
     if search.guess is some(guess) { <Reply guess={guess}/> }
     for pot in 0..plots.count {
       <PotTarget pot={pot}/>
@@ -62,15 +61,7 @@ view Reply(guess: Guess) {
   <Speech at={yard.girl() - Point(0.0, 112.0)} facing={yard.facing} words={reply(guess.verdict)}/>
 }
 
-const garland = carve.burst(28, 54.0, 63.0) + "M49 0a49 49 0 1 0 0 .1Z"
-
-// Once she's found, she keeps a ring of sun round her all morning.
-view Garland() {
-  at = layout.yard(player.day, player.day.witness).girl() - Point(0.0, 38.0)
-
-  <path class="yellow garland" transform={placed(at)} d={garland}/>
-}
-
+// SVG has no buttons. Enter's default is prevented, or it would also press whatever gets the focus.
 view Target(on.press, ...path) {
   <path
     class="target"

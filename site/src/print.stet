@@ -13,10 +13,15 @@ import ./rules/morning { Morning }
 import ./rules/plots
 import ./scene/layout
 
-pub view Print(day: Morning, time: Time, traced: [Pot]) {
+pub view Print(day: Morning, time: Time, traced: [Pot], is_found: Bool) {
   live yards = List.filled_by(plots.count, pot => layout.yard(day, pot))
 
-  <svg class="print woodcut" viewBox="0 0 {layout.width} {layout.height}">
+  <svg
+    class="print woodcut"
+    role="img"
+    aria-label="A woodblock print of twelve families at their New Year hearths"
+    viewBox="0 0 {layout.width} {layout.height}"
+  >
     <Sky time={time}/>
     <Ground yards={@yards}/>
     <Tank time={time}/>
@@ -27,7 +32,13 @@ pub view Print(day: Morning, time: Time, traced: [Pot]) {
     }
     <Thread day={day} pots={traced}/>
     for pot, yard in @yards key pot {
-      <Gathering day={day} pot={pot} yard={yard} time={time}/>
+      <Gathering
+        day={day}
+        pot={pot}
+        yard={yard}
+        time={time}
+        has_halo={is_found and pot == day.witness}
+      />
     }
     for pot, yard in @yards key pot {
       <Commotion day={day} pot={pot} yard={yard} time={time}/>

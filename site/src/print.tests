@@ -1,7 +1,10 @@
-import test_tabs { BrowserTab, css }
-import ./helpers { open_still, scrub }
+import test_tabs { BoundingBox, BrowserTab, css, wait }
+import ./helpers { open_still, scrub, time_of }
 
 with test_tabs
+
+// She is the last of her family to be drawn.
+const the_girl = ".person:not(:has(~ .person))"
 
 fn gathering(day: Morning, pot: Int) -> Text { "[data-family={day.household(pot).family.name}]" }
 
@@ -15,7 +18,7 @@ fn x_of(tab: BrowserTab, selector: Str) -> F64 {
 // How many of a family are drawn facing their pot. Someone who faces left is drawn mirrored.
 fn facing_pot(tab: BrowserTab, family: Str) -> Int {
   facing_left = tab.count(css("{family} .person[transform*='scale(-']"))
-  is_pot_left = x_of(tab, "{family} .hearth") < x_of(tab, "{family} .person:last-child")
+  is_pot_left = x_of(tab, "{family} .hearth") < x_of(tab, "{family} {the_girl}")
   if is_pot_left { facing_left } else { tab.count(css("{family} .person")) - facing_left }
 }
 
@@ -67,7 +70,7 @@ test "each load is drawn behind the family that it distracts, with its owner on 
   for pot in 1..12 {
     scrub(tab, day.chain.spills_at(pot))
     load = x_of(tab, "[data-pot='{pot}'] .load[data-state=crossing]")
-    girl = x_of(tab, "{gathering(day, pot)} .person:last-child")
+    girl = x_of(tab, "{gathering(day, pot)} {the_girl}")
     hearth = x_of(tab, "{gathering(day, pot)} .hearth")
     expect min(load, hearth) < girl < max(load, hearth) and (load - hearth).abs() < 220.0
     expect tab.count(css("[data-pot='{pot}'] .bystander[data-state=fallen]")) == 1
@@ -78,5 +81,36 @@ test "the astrologer is speaking when the first pot goes" {
   tab = open_still()
   expect tab.count(css(".speech")) == 0
   scrub(tab, 330)
-  expect tab.texts(css(".speech")) == ["Don't look away!"]
+  expect tab.texts(css(".speech")) == ["Don’t look away!"]
+}
+
+// The place and size of every shape on the print, in the order in which they're drawn.
+fn shapes(tab: BrowserTab) -> List<BoundingBox> {
+  tab.bounding_boxes(css(".print :is(path, circle, ellipse, text)"))
+}
+
+test "a moment looks the same from before it, from after it, and however long it's left" {
+  set_time_limit(120s)
+  moment = each(560, 2700, 4900)
+  tab = open_still()
+  for time in [moment - 300, moment - 1, moment] { scrub(tab, time) }
+  from_before = shapes(tab)
+  scrub(tab, 5400)
+  expect shapes(tab) != from_before
+  for time in [moment + 300, moment + 1, moment] { scrub(tab, time) }
+  expect shapes(tab) == from_before
+  wait(3s)
+  expect shapes(tab) == from_before
+}
+
+test "a moment that's played to looks the same as one that's jumped to" {
+  set_time_limit(120s)
+  played = open_still()
+  scrub(played, 480)
+  played.click("Play")
+  wait(3s)
+  played.click("Pause")
+  jumped = open_still()
+  scrub(jumped, time_of(played))
+  expect time_of(played) > 600 and shapes(jumped) == shapes(played)
 }

@@ -1,9 +1,10 @@
 // The notice that sets the puzzle, and the keepsake for solving it.
 import widgets/dialog
 import ./art/families { Gathering }
+import ./art/loads { Piece }
 import ./player
-import ./rules/cues
 import ./rules/clock
+import ./rules/cues
 import ./rules/hunt
 import ./scene/carve
 import ./scene/layout { Yard }
@@ -32,7 +33,7 @@ pub view Notice() {
         if search.guess is some(guess) {
           <Answer guess={guess}/>
         } else {
-          "Catch her watching the pot while her family’s backs are turned, and press her."
+          "Catch her watching the pot while her family’s backs are turned, then pick her out."
         }
         for i, hint in @hints if i < search.hints_given key i { <b class="hint">{hint}</b> }
       </p>
@@ -63,14 +64,19 @@ pub view Prize() {
   <dialog.Dialog class="prize" aria-label="You found her" on.close={search.show_prize(false)}>
     <svg
       class="woodcut"
-      viewBox="-165 -122 270 200"
+      viewBox="-220 -146 320 222"
       role="img"
       aria-label="{@family.girl} watches the milk rise"
     >
-      <rect class="indigo" x="-170" y="-130" width="280" height="220"/>
+      <rect class="indigo" x="-230" y="-150" width="340" height="240"/>
       <path class="blue unlined" transform={carve.placed(halo)} d={glory}/>
-      <path class="red" d="M-170-6Q-30-34 110-6V90H-170Z"/>
-      <Gathering day={player.day} pot={player.day.witness} yard={yard} time={moment}/>
+      <path class="red" d="M-230-2Q-60-34 110-2V90H-230Z"/>
+      <Gathering day={player.day} pot={player.day.witness} yard={yard} time={moment} has_halo/>
+      if player.day.mishap(player.day.witness) is some(mishap) {
+        <g transform="translate(-180 -46) rotate(-18)">
+          <Piece bystander={mishap.bystander} piece={0}/>
+        </g>
+      }
     </svg>
     <h2>"{@family.girl} saw it."</h2>
     <p>

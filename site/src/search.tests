@@ -23,7 +23,7 @@ test "catching her in the act wins her print, and corrects the title" {
   expect tab.count(css(".prize .person")) == 4
     and tab.count(css(".prize .person[transform*='scale(-']")) == 3
   tab.click("Back to the village")
-  expect tab.is_visible(css("h1 .seal")) and tab.count(css(".garland")) == 1
+  expect tab.is_visible(css("h1 .seal")) and tab.count(css(".print .halo")) == 1
   scrub(tab, 0)
   tab.click("See her print")
   expect tab.count(css(".prize [data-milk=rising]")) == 1
@@ -76,7 +76,7 @@ test "a new morning starts a new search, and Back returns to the solved one" {
   tab.click("Hint")
   find_her(tab)
   tab.click("Hunt in a new morning")
-  expect tab.count(css(".prize, .seal, .garland, .hint, .speech")) == 0
+  expect tab.count(css(".prize, .seal, .print .halo, .hint, .speech")) == 0
   tab.back()
   expect tab.is_visible("Kumari Gamage never looked away.")
 }

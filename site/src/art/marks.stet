@@ -2,7 +2,7 @@
 import math { pi }
 import ../scene/carve { placed }
 import ../scene/point { Point }
-import ../scene/timing { arc, cycle }
+import ../scene/timing { arc, cycle, slowing }
 
 pub view Snore(at: Point, time: Int) {
   age = cycle(time, 130)
@@ -44,4 +44,26 @@ pub view Speech(at: Point, facing: F64, words: Str) {
     d="M2 32 2-14H-22l-5-17 5-17H142l5 17-5 17H18Z"
   />
   <text class="speech" transform={placed(at + Point(60.0 * facing, -25.0))}>{words}</text>
+}
+
+// A handful of petals, thrown in the air.
+pub view Shower(at: Point, age: F64) {
+  for petal in 0..13 {
+    throw = Point.heading(-0.3 - 0.21 * F64(petal)) * (125.0 + 30.0 * carve.wobble(petal))
+    <path
+      class="fine {if petal % 2 == 0 { "yellow" } else { "pink" }}"
+      transform={placed(
+        at + throw * slowing(age) + Point(0.0, 70.0 * age * age),
+        size: (1.5 * arc(age)).round_to(2),
+      )}
+      d={star}
+    />
+  }
+}
+
+pub view Halo(at: Point) {
+  <g class="halo" transform={placed(at)}>
+    <path class="yellow fine" d={carve.burst(16, 25.0, 35.0)}/>
+    <circle class="straw fine" r="23"/>
+  </g>
 }

@@ -109,7 +109,7 @@ view Astrologer(yard: Yard, cue: Cue) {
     <Speech
       at={at - Point(0.0, 134.0)}
       facing={yard.facing}
-      words={if cue < cues.lands { "Don't look away!" } else { "… Ah." }}
+      words={if cue < cues.lands { "Don’t look away!" } else { "… Ah." }}
     />
   }
 }

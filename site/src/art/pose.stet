@@ -27,11 +27,25 @@ pub data Pose {
 // `quirk` is any number that differs from one person to the next, to keep them out of step.
 pub fn at_hearth(mood: Mood, cue: Cue, quirk: Int) -> Pose {
   match mood {
-    :watching => watching(cue, quirk)
+    :watching if cues.milk(cue) == :rising => marveling
+    :watching => watching(held(cue), quirk)
     :distracted => distracted(cue, quirk)
     :astonished => astonished(progress(cue, cues.turns_back, cues.turns_back + 22))
     :celebrating => dancing(cue, quirk)
   }
+}
+
+// Idle poses are held for a few seconds at a time, so that most of the crowd is left alone in any
+// one frame.
+fn held(cue: Cue) -> Cue { cue - cue.floor_mod(3) }
+
+const marveling = Pose {
+  hop: 2.0,
+  lean: 6.0,
+  nod: -18.0,
+  near: Arm(-35.0, -10.0),
+  far: Arm(70.0, 120.0),
+  face: :gasp,
 }
 
 // They lean closer and closer as the moment comes.
@@ -42,7 +56,6 @@ fn watching(cue: Cue, quirk: Int) -> Pose {
     nod: 5.0,
     near: if quirk % 2 == 0 { Arm(25.0, 125.0) } else { Arm(-42.0, 35.0) },
     far: Arm(25.0, 135.0),
-    face: if cues.milk(cue) == :rising { :gasp } else { :smile },
   }
 }
 
@@ -69,7 +82,7 @@ fn astonished(jump: F64) -> Pose {
 }
 
 pub fn dancing(cue: Cue, quirk: Int) -> Pose {
-  beat = sway(cue + 17 * quirk, 76)
+  beat = sway(held(cue) + 17 * quirk, 76)
   Pose {
     hop: 6.0 * beat.abs(),
     lean: 5.0 * beat,
