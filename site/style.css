@@ -214,6 +214,7 @@ h2 {
 dialog.prize { width: min(34rem, 94vw, 80dvh); background: var(--paper); color: var(--black); border: 3px solid var(--black); text-align: center }
 .prize svg { display: block; width: 100%; border: 3px solid var(--black) }
 .prize h2 { margin: 0.8rem 0 0.3rem; font-size: 1.9rem; letter-spacing: 0; text-transform: none }
+.prize p { margin-top: 0.3rem; color: inherit }
 .prize footer { display: flex; flex-wrap: wrap; justify-content: center; gap: 0.5rem; margin-top: 1rem }
 
 /* The grain has a layer of its own, so that it isn't worked out again for each frame. */
@@ -225,4 +226,37 @@ dialog.prize { width: min(34rem, 94vw, 80dvh); background: var(--paper); color: 
   opacity: 0.55;
   pointer-events: none;
   will-change: transform;
+}
+
+.zoomable-buttons button:is(:disabled, [aria-disabled="true"]) { color: var(--gray); opacity: 1 }
+
+/* A short screen has width to spare for the words, and its introduction gives way to a trace. */
+@media (height < 46rem) and (width >= 56rem) {
+  main { grid-template-columns: minmax(0, 1fr) min(29vw, 23rem); max-width: calc(max(100dvh, 36rem) * 1.5 + 18rem) }
+  main:has(.inquest) > header p { display: none }
+}
+
+/* On a phone or an upright tablet, the page is one column, and it scrolls. */
+@media (width < 56rem), (orientation: portrait) {
+  main {
+    grid-template: "title" "sheet" "timeline" "notes" "footer" / minmax(0, 1fr);
+    gap: 0.6rem;
+    height: auto;
+    padding: 0.75rem;
+  }
+
+  h1 { font-size: clamp(1.3rem, 6.2vw, 2.4rem) }
+  .sheet { height: min(66vw, 72svh) }
+  .narration { flex: none; min-height: 11.5rem }
+  .narration > .sentence { font-size: 1.05rem }
+}
+
+@media (width < 36rem) {
+  .sheet { height: 90vw }
+  .block { width: 100%; height: 100% }
+  .timeline { flex-direction: column-reverse; align-items: stretch; gap: 0.6rem }
+  .trough { margin-inline: -0.4rem }
+  .marker > * { scale: 0.68 }
+  .clock { margin-left: auto }
+  .seal { top: -0.6rem; left: -0.5rem }
 }

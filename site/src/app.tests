@@ -1,4 +1,4 @@
-import test_tabs { css }
+import test_tabs { css, open_blank_tab }
 import ./helpers { open_still, scrub, time_of }
 import ./rules/cast { Family }
 
@@ -24,4 +24,19 @@ test "another morning starts from dawn at its own address, and Back returns to t
 test "a seed that can't be read gives the first morning" {
   tab = open_still("/?seed={each("", "milk", "1.5", "99999999999999999999")}")
   expect tab.is_visible("Morning no. 1")
+}
+
+test "on a phone the page fits, and starts close up" {
+  tab = open_blank_tab()
+  tab.resize(each(320, 390), 760)
+  tab.visit("/")
+  expect not tab.overflows_horizontally(css("html"))
+  expect tab.attribute("Follow closely", "aria-pressed") == "true"
+  slider = tab.bounding_box("Time of morning")
+  expect slider.y + slider.height < 760.0
+}
+
+test "pressing things at random doesn't break the page" {
+  set_time_limit(120s)
+  open_still("/?seed=-3").run_random_steps(40)
 }
