@@ -78,7 +78,10 @@ button:where(:not(.plain)):hover { background: var(--straw) }
   height: min(100cqh, 100cqw * 1230 / 1840);
 }
 
-.print { display: block; width: 100%; user-select: none }
+.print, .layer { position: absolute; inset: 0; width: 100%; height: 100% }
+
+/* Unlike `transform`, this keeps a layer apart without letting it blur when it's zoomed. */
+.layer { will-change: opacity; user-select: none }
 
 .timeline { grid-area: timeline; display: flex; align-items: center; gap: 0.25rem }
 .transport { display: flex; align-items: center; gap: 0.3rem }
@@ -173,11 +176,10 @@ h2 {
   font-weight: bold;
 }
 
-.overlay { position: absolute; inset: 0; width: 100%; user-select: none }
 .target { fill: transparent; stroke: none; outline: none; cursor: pointer }
 .target:focus-visible { stroke: var(--yellow); stroke-width: 5 }
 
-.layers { position: relative; width: min(100cqw, 100cqh * 1840 / 1230) }
+.layers { position: relative; width: min(100cqw, 100cqh * 1840 / 1230); aspect-ratio: 1840 / 1230 }
 .following .zoomable-picture { transition: none }
 .follow { position: absolute; bottom: 0.5rem; left: 0.5rem }
 .follow[aria-pressed="true"] { background: var(--yellow) }

@@ -2,6 +2,7 @@
 import ./art/marks { Speech }
 import ./art/thread { Veil }
 import ./player
+import ./print { Layer }
 import ./rules/chain { Pot }
 import ./rules/hunt { Verdict }
 import ./rules/plots
@@ -13,14 +14,14 @@ import ./search { Guess }
 import ./tracing
 
 pub view Overlay() {
-  <svg class="overlay woodcut" viewBox="0 0 {layout.width} {layout.height}">
+  <Layer class="overlay">
     if not tracing.pots.is_empty() { <Veil day={player.day} pots={tracing.pots}/> }
     if search.guess is some(guess) { <Reply guess={guess}/> }
     for pot in 0..plots.count {
       <PotTarget pot={pot}/>
       <GirlTarget pot={pot}/>
     }
-  </svg>
+  </Layer>
 }
 
 view PotTarget(pot: Pot) {

@@ -4,15 +4,9 @@ import ../scene/carve { gouge, placed, wobble }
 import ../scene/layout { height, width }
 import ../scene/point { Point }
 
-pub view Tank(time: Time) {
+pub view Tank() {
   <path class="blue bold" d={water}/>
   <path class="sky unlined" d={ripples}/>
-  for i in 0..4 {
-    <Duck
-      at={Point(420.0 + F64(time) / 5.0 - 34.0 * F64(i), height - 30.0)}
-      size={if i == 0 { 1.0 } else { 0.6 }}
-    />
-  }
   for i in 0..21 {
     <Lotus
       at={Point(90.0 * F64(i) + 26.0 * wobble(i), height - 14.0 + 5.0 * wobble(i + 40))}
@@ -32,6 +26,15 @@ const ripples = List
     gouge(from, from + Point(44.0, 0.0), 1.6, bow: -5.0)
   })
   .join("")
+
+pub view Ducks(time: Time) {
+  for i in 0..4 {
+    <Duck
+      at={Point(420.0 + F64(time) / 5.0 - 34.0 * F64(i), height - 30.0)}
+      size={if i == 0 { 1.0 } else { 0.6 }}
+    />
+  }
+}
 
 view Duck(at: Point, size: F64) {
   <g transform={placed(at, size: size)}>
