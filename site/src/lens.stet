@@ -7,6 +7,7 @@ import ./player
 import ./print { Print }
 import ./scene/camera
 import ./scene/layout
+import ./scene/timing { mix }
 import ./search
 import ./tracing
 
@@ -26,17 +27,22 @@ fn follow() {
   focus = camera.focus(player.day, player.time)
   across = (close_up_area * @frame_shape).sqrt() / layout.width
   down = (close_up_area / @frame_shape).sqrt() / layout.height
+  closest = 1.0 / min(across, down)
+  scale = mix(closest, 1.0, camera.drawn_back(player.day, player.time))
   @zoom = Zoom(
-    scale: 1.0 / min(across, down),
-    x: kept_inside(focus.x / layout.width, across),
-    y: kept_inside(focus.y / layout.height, down),
+    scale: scale,
+    x: kept_inside(focus.x / layout.width, across * closest / scale),
+    y: kept_inside(focus.y / layout.height, down * closest / scale),
   )
 
   @followed = @zoom
 }
 
 // Moves the middle of a view that shows `share` of the print, until it doesn't hang over an edge.
-fn kept_inside(middle: F64, share: F64) -> F64 { max(min(middle, 1.0 - share / 2.0), share / 2.0) }
+fn kept_inside(middle: F64, share: F64) -> F64 {
+  half = min(share, 1.0) / 2.0
+  middle.clamp(half, 1.0 - half)
+}
 
 fn show_all() {
   @zoom = Zoom()

@@ -36,3 +36,12 @@ test "a pot can be pressed from close up" {
   tab.click("The Weerasinghes’ pot")
   expect tab.is_visible("Stop tracing")
 }
+
+test "following draws back for the end, and closes in again on the way back" {
+  tab = open_still()
+  tab.click("Follow closely")
+  scrub(tab, 5400)
+  expect is_in_frame(tab, "weerasinghe") and is_in_frame(tab, "fernando")
+  scrub(tab, 330)
+  expect is_in_frame(tab, "weerasinghe") and not is_in_frame(tab, "fernando")
+}

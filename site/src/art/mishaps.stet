@@ -23,9 +23,9 @@ pub view Commotion(day: Morning, pot: Pot, yard: Yard, time: Time) {
   <g class="commotion" data-pot={pot}>
     if day.mishap(pot) is some(mishap) {
       crossing = layout.crossing(day, mishap.cause, pot)
-      <Culprit animal={mishap.animal} crossing={crossing} cue={cue}/>
       <Victim bystander={mishap.bystander} crossing={crossing} cue={cue}/>
       <Cargo bystander={mishap.bystander} crossing={crossing} yard={yard} cue={cue}/>
+      <Culprit animal={mishap.animal} crossing={crossing} cue={cue}/>
     } else {
       <Astrologer yard={yard} cue={cue}/>
     }

@@ -2,6 +2,7 @@
 import ../rules/clock { Time }
 import ../rules/cues
 import ../rules/morning { Morning }
+import ../rules/plots
 import ../rules/story
 import ./layout { Yard }
 import ./point { Point }
@@ -17,6 +18,11 @@ pub fn focus(day: Morning, time: Time) -> Point {
   faces(layout.yard(day, pot - 1))
     .toward(upset, smooth(progress(cue, cues.wakes, cues.trips - 20)))
     .toward(family, smooth(progress(cue, cues.trips + 20, cues.rises)))
+}
+
+// After the last pot, the eye draws back to take in the whole village. This goes from 0 to 1.
+pub fn drawn_back(day: Morning, time: Time) -> F64 {
+  smooth(progress(day.cue(plots.count - 1, time), cues.cheers + 60, cues.cheers + 300))
 }
 
 fn faces(yard: Yard) -> Point { yard.at(-30.0, 0.0) }
