@@ -7,7 +7,7 @@ import ./rules/story
 const seconds_per_ms = 0.06
 
 // Any whole number is a seed, but a shuffle picks one that's short enough to tell a friend.
-pub const most_shuffled = 9999
+const most_shuffled = 9999
 
 pub live seed = (router.query("seed") else "").to_int() else 1
 pub live day = Morning(@seed)

@@ -38,3 +38,8 @@ test "a trace follows its own branch, and leaves out the others" {
   expect chain.trace(11) == [11, 6, 4, 2, 0]
   expect chain.trace(9) == [9, 8, 3, 1, 0]
 }
+
+test "no seed that a shuffle can pick runs out of neighbors" {
+  set_time_limit(120s)
+  for seed in 1..=9999 { expect dealt(seed).links.size == 12 }
+}
