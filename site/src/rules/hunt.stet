@@ -13,6 +13,10 @@ pub type Verdict = too_soon | looked_away | found | too_late
 pub fn judge(day: Morning, pot: Pot, time: Time) -> Verdict {
   claim if result == :found { pot == day.witness }
   claim if pot == day.witness { result != :looked_away }
+  claim if pot != day.witness and cues.milk(day.cue(pot, time)) == :rising {
+    result == :looked_away
+  }
+
   claim if pot == day.witness and cues.milk(day.cue(pot, time)) == :rising { result == :found }
   claim if result == :found {
     every relative: Relative { day.mood(pot, :relative(relative), time) == :distracted }

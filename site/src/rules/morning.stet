@@ -56,6 +56,7 @@ pub fn Morning.household(self, pot: Pot) -> read Household { @households[pot] }
 // The first pot has no spill to blame. Its family is distracted by the astrologer.
 pub fn Morning.mishap(self, pot: Pot) -> Mishap? {
   claim (result is none) == (pot == 0)
+  claim if result is some(mishap) { @chain.cause(pot) == mishap.cause }
 
   cause = try @chain.cause(pot)
   Mishap { cause, animal: @animals[pot - 1], bystander: @bystanders[pot - 1] }

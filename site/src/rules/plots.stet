@@ -11,6 +11,8 @@ pub fn column(plot: Plot) -> Int { plot % columns }
 
 // Neighbors live side by side, or straight across a lane from each other.
 pub fn are_neighbors(a: Plot, b: Plot) -> Bool {
+  claim result == ((a - b).abs() == columns or ((a - b).abs() == 1 and max(a, b) % columns != 0))
+
   (row(a) - row(b)).abs() + (column(a) - column(b)).abs() == 1
 }
 
