@@ -69,6 +69,8 @@ button:where(:not(.plain)) {
 
 button:where(:not(.plain)):hover { background: var(--straw) }
 
+/* The print */
+
 .sheet { grid-area: sheet; container-type: size; display: grid; place-items: center }
 
 .block {
@@ -82,6 +84,29 @@ button:where(:not(.plain)):hover { background: var(--straw) }
 
 /* Unlike `transform`, this keeps a layer apart without letting it blur when it's zoomed. */
 .layer { will-change: opacity; user-select: none }
+
+.target { fill: transparent; stroke: none; outline: none; cursor: pointer }
+.target:focus-visible { stroke: var(--yellow); stroke-width: 5 }
+
+.layers { position: relative; width: min(100cqw, 100cqh * 1840 / 1230); aspect-ratio: 1840 / 1230 }
+.following .zoomable-picture { transition: none }
+.follow { position: absolute; bottom: 0.5rem; left: 0.5rem }
+.follow[aria-pressed="true"] { background: var(--yellow) }
+
+/* The grain has a layer of its own, so that it isn't worked out again for each frame. */
+.block::after, .prize::after, h1::after {
+  content: "";
+  position: absolute;
+  inset: 0;
+  background: url(./grain.svg) 0 0 / 400px;
+  opacity: 0.55;
+  pointer-events: none;
+  will-change: transform;
+}
+
+.zoomable-buttons button:is(:disabled, [aria-disabled="true"]) { color: var(--gray); opacity: 1 }
+
+/* The timeline */
 
 .timeline { grid-area: timeline; display: flex; align-items: center; gap: 0.25rem }
 .transport { display: flex; align-items: center; gap: 0.3rem }
@@ -119,6 +144,8 @@ button:where(:not(.plain)):hover { background: var(--straw) }
 
 .trough input::-webkit-slider-thumb { appearance: none; width: var(--thumb); height: 60px }
 .trough input::-moz-range-thumb { width: var(--thumb); height: 60px; border: 0 }
+
+/* The story */
 
 aside { grid-area: notes; display: flex; flex-direction: column; gap: 0.75rem; min-height: 0 }
 
@@ -162,7 +189,17 @@ h2 {
 
 .advice { margin-top: auto; color: var(--faded); font-size: 0.9rem }
 .narration > header { display: flex; justify-content: space-between }
-.inquest { display: grid; gap: 0.6rem; margin: 0; padding: 0; overflow-y: auto; font-size: 0.95rem; line-height: 1.15 }
+
+.inquest {
+  display: grid;
+  gap: 0.6rem;
+  margin: 0;
+  padding: 0;
+  overflow-y: auto;
+  font-size: 0.95rem;
+  line-height: 1.15;
+}
+
 .inquest li { display: grid; grid-template-columns: auto 1fr; gap: 0.5rem; margin: 0 }
 
 .step {
@@ -176,13 +213,7 @@ h2 {
   font-weight: bold;
 }
 
-.target { fill: transparent; stroke: none; outline: none; cursor: pointer }
-.target:focus-visible { stroke: var(--yellow); stroke-width: 5 }
-
-.layers { position: relative; width: min(100cqw, 100cqh * 1840 / 1230); aspect-ratio: 1840 / 1230 }
-.following .zoomable-picture { transition: none }
-.follow { position: absolute; bottom: 0.5rem; left: 0.5rem }
-.follow[aria-pressed="true"] { background: var(--yellow) }
+/* The search for the girl */
 
 .notice {
   display: grid;
@@ -213,28 +244,33 @@ h2 {
   rotate: -12deg;
 }
 
-dialog.prize { width: min(34rem, 94vw, 80dvh); background: var(--paper); color: var(--black); border: 3px solid var(--black); text-align: center }
+dialog.prize {
+  width: min(34rem, 94vw, 80dvh);
+  background: var(--paper);
+  color: var(--black);
+  border: 3px solid var(--black);
+  text-align: center;
+}
+
 .prize svg { display: block; width: 100%; border: 3px solid var(--black) }
 .prize h2 { margin: 0.8rem 0 0.3rem; font-size: 1.9rem; letter-spacing: 0; text-transform: none }
 .prize p { margin-top: 0.3rem; color: inherit }
-.prize footer { display: flex; flex-wrap: wrap; justify-content: center; gap: 0.5rem; margin-top: 1rem }
 
-/* The grain has a layer of its own, so that it isn't worked out again for each frame. */
-.block::after, .prize::after, h1::after {
-  content: "";
-  position: absolute;
-  inset: 0;
-  background: url(./grain.svg) 0 0 / 400px;
-  opacity: 0.55;
-  pointer-events: none;
-  will-change: transform;
+.prize footer {
+  display: flex;
+  flex-wrap: wrap;
+  justify-content: center;
+  gap: 0.5rem;
+  margin-top: 1rem;
 }
-
-.zoomable-buttons button:is(:disabled, [aria-disabled="true"]) { color: var(--gray); opacity: 1 }
 
 /* A short screen has width to spare for the words, and its introduction gives way to a trace. */
 @media (height < 46rem) and (width >= 56rem) {
-  main { grid-template-columns: minmax(0, 1fr) min(29vw, 23rem); max-width: calc(max(100dvh, 36rem) * 1.5 + 18rem) }
+  main {
+    grid-template-columns: minmax(0, 1fr) min(29vw, 23rem);
+    max-width: calc(max(100dvh, 36rem) * 1.5 + 18rem);
+  }
+
   main:has(.inquest) > header p { display: none }
 }
 
