@@ -114,3 +114,28 @@ test "a moment that's played to looks the same as one that's jumped to" {
   scrub(jumped, time_of(played))
   expect time_of(played) > 600 and shapes(jumped) == shapes(played)
 }
+
+test "each animal is drawn at its bystander's feet when the fall begins" {
+  (tab, day) = (open_still("/?seed=5"), Morning(5))
+  for pot in 1..12 {
+    scrub(tab, day.chain.spills_at(pot) - 205)
+    expect x_of(tab, "[data-pot='{pot}'] .animal")
+      == x_of(tab, "[data-pot='{pot}'] [data-state=fallen] .person")
+  }
+}
+
+test "a family's house, pool and targets are all where that family is drawn" {
+  (tab, day) = (open_still(), Morning(1))
+  scrub(tab, 5400)
+  pools = tab.bounding_boxes(css(".pool"))
+  for pot in 0..12 {
+    family = day.household(pot).family
+    hearth = tab.bounding_box(css("{gathering(day, pot)} .hearth"))
+    girl = tab.bounding_box(css("{gathering(day, pot)} {the_girl}"))
+    name = tab.bounding_box(css(".nameplate", text: family.surname))
+    expect (name.x - hearth.x).hypot(name.y - hearth.y) < 3.0 * hearth.width
+    expect pools[pot].overlaps(hearth)
+    expect tab.bounding_box("The {family.surname}s’ pot").overlaps(hearth)
+    expect tab.bounding_box("{family.girl} {family.surname}").overlaps(girl)
+  }
+}

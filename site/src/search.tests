@@ -24,6 +24,7 @@ test "catching her in the act wins her print, and corrects the title" {
     and tab.count(css(".prize .person[transform*='scale(-']")) == 3
   tab.click("Back to the village")
   expect tab.is_visible(css("h1 .seal")) and tab.count(css(".print .halo")) == 1
+  expect tab.count(css("[data-family=gamage] .halo")) == 1
   scrub(tab, 0)
   tab.click("See her print")
   expect tab.count(css(".prize [data-milk=rising]")) == 1

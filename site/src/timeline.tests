@@ -36,6 +36,9 @@ test "the trough fills as far as the froth, and the pots behind it have boiled o
   tab = open_still()
   scrub(tab, 1350)
   expect tab.attribute(css(".poured"), "width") == "25.00%"
+
+  // The first pot goes 330 seconds into the morning's 5,400.
+  expect tab.attribute(css(".poured + .marker"), "x") == "6.11%"
   expect tab.count(css(".marker")) == 12 and tab.count(css(".marker .milk")) == 3
 }
 
