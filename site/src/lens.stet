@@ -52,7 +52,7 @@ fn show_all() {
 task keep_up {
   restart on player.time, player.seed, @frame_shape
 
-  if @is_following { follow() }
+  if @is_following { follow() } else { @followed = none }
 }
 
 // On a phone, the whole village is too small to make out a face.

@@ -45,3 +45,13 @@ test "following draws back for the end, and closes in again on the way back" {
   scrub(tab, 330)
   expect is_in_frame(tab, "weerasinghe") and not is_in_frame(tab, "fernando")
 }
+
+test "zooming back out by hand doesn't start following again" {
+  tab = open_still()
+  tab.click("Follow closely")
+  scrub(tab, 5400)
+  tab.click("Zoom in")
+  scrub(tab, 330)
+  tab.click("Zoom out")
+  expect tab.attribute("Follow closely", "aria-pressed") == "false"
+}
