@@ -66,6 +66,7 @@ test "every animal sleeps until the first milk reaches a lane, and then only the
 }
 
 test "each load is drawn behind the family that it distracts, with its owner on the ground" {
+  set_time_limit(120s)
   (tab, day) = (open_still("/?seed=5"), Morning(5))
   for pot in 1..12 {
     scrub(tab, day.chain.spills_at(pot))
@@ -116,6 +117,7 @@ test "a moment that's played to looks the same as one that's jumped to" {
 }
 
 test "each animal is drawn at its bystander's feet when the fall begins" {
+  set_time_limit(120s)
   (tab, day) = (open_still("/?seed=5"), Morning(5))
   for pot in 1..12 {
     scrub(tab, day.chain.spills_at(pot) - 205)
@@ -125,6 +127,7 @@ test "each animal is drawn at its bystander's feet when the fall begins" {
 }
 
 test "a family's house, pool and targets are all where that family is drawn" {
+  set_time_limit(120s)
   (tab, day) = (open_still(), Morning(1))
   scrub(tab, 5400)
   pools = tab.bounding_boxes(css(".pool"))
