@@ -1,10 +1,27 @@
-import test_tabs { BrowserTab, css, wait }
-import ./helpers { open_still, scrub }
+import test_tabs { BoundingBox, BrowserTab, css, wait }
+import ./helpers { open_following, open_still, scrub }
 
 with test_tabs
 
 fn is_in_frame(tab: BrowserTab, family: Str) -> Bool {
   tab.bounding_box(css("[data-family={family}] .hearth")).overlaps(tab.bounding_box(css(".block")))
+}
+
+fn picture(tab: BrowserTab) -> BoundingBox { tab.bounding_box(css(".zoomable-frame")) }
+
+fn buttons(tab: BrowserTab) -> List<BoundingBox> { tab.bounding_boxes(css("button")) }
+
+fn is_within(inner: BoundingBox, outer: BoundingBox) -> Bool {
+  outer.x <= inner.x <= outer.x + outer.width - inner.width
+    and outer.y <= inner.y <= outer.y + outer.height - inner.height
+}
+
+// Whether all that matches is wholly in the picture, and clear of the buttons.
+fn shows(tab: BrowserTab, selector: Str) -> Bool {
+  (frame, covers) = (picture(tab), buttons(tab))
+  tab.bounding_boxes(css(selector)).all(box => {
+    is_within(box, frame) and not covers.any(cover => cover.overlaps(box))
+  })
 }
 
 test "following keeps the pot that's going in the frame, and a second press shows everything" {
@@ -54,4 +71,11 @@ test "zooming back out by hand doesn't start following again" {
   scrub(tab, 330)
   tab.click("Zoom out")
   expect tab.attribute("Follow closely", "aria-pressed") == "false"
+}
+
+test "no button covers a mishap in the bottom lane, on a phone on its side" {
+  tab = open_following(308, 844, 390)
+  scrub(tab, 3090)
+  expect shows(tab, "[data-animal=mongoose]")
+  expect shows(tab, "[data-bystander=uncle]") and shows(tab, "[data-family=sivalingam]")
 }
