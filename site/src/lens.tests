@@ -3,6 +3,11 @@ import ./helpers { open_following, open_still, scrub }
 
 with test_tabs
 
+const upright_phones: List<(Int, Int)> = [(320, 568), (390, 800)]
+const sideways_phones: List<(Int, Int)> = [(568, 320), (844, 390), (932, 430)]
+const larger_screens: List<(Int, Int)> = [(820, 1180), (1180, 820), (1280, 800), (1366, 640)]
+const screens = upright_phones + sideways_phones + larger_screens
+
 fn is_in_frame(tab: BrowserTab, family: Str) -> Bool {
   tab.bounding_box(css("[data-family={family}] .hearth")).overlaps(tab.bounding_box(css(".block")))
 }
@@ -78,4 +83,16 @@ test "no button covers a mishap in the bottom lane, on a phone on its side" {
   scrub(tab, 3090)
   expect shows(tab, "[data-animal=mongoose]")
   expect shows(tab, "[data-bystander=uncle]") and shows(tab, "[data-family=sivalingam]")
+}
+
+// The action can be at any edge of the print, so no part of the picture is safe to cover.
+test "no button lies over the picture or another button, on any screen" {
+  (width, height) = screens[each(0..screens.size)]
+  tab = open_following(1, width, height, is_touch: each(true, false))
+  all = buttons(tab)
+  for button in all { expect not button.overlaps(picture(tab)) }
+
+  for button in tab.bounding_boxes(css(".block button")) {
+    expect all.count(other => other.overlaps(button)) == 1
+  }
 }
