@@ -71,13 +71,25 @@ button:where(:not(.plain)):hover { background: var(--straw) }
 
 /* The print */
 
-.sheet { grid-area: sheet; container-type: size; display: grid; place-items: center }
+.sheet {
+  --button-strip: 2.4rem;
+  grid-area: sheet;
+  container-type: size;
+  display: grid;
+  place-items: center;
+}
 
+@media (any-pointer: coarse) {
+  .sheet { --button-strip: 3.1rem }
+}
+
+/* The buttons stand in the padding, where they can't hide any of the picture. */
 .block {
   position: relative;
   container-type: size;
-  width: min(100cqw, 100cqh * 1840 / 1230);
-  height: min(100cqh, 100cqw * 1230 / 1840);
+  width: min(100cqw, (100cqh - var(--button-strip)) * 1840 / 1230);
+  height: min(100cqh, 100cqw * 1230 / 1840 + var(--button-strip));
+  padding-bottom: var(--button-strip);
 }
 
 .print, .layer { position: absolute; inset: 0; width: 100%; height: 100% }
@@ -90,7 +102,9 @@ button:where(:not(.plain)):hover { background: var(--straw) }
 
 .layers { position: relative; width: min(100cqw, 100cqh * 1840 / 1230); aspect-ratio: 1840 / 1230 }
 .following .zoomable-picture { transition: none }
-.follow { position: absolute; bottom: 0.5rem; left: 0.5rem }
+.zoomable { position: static }
+.zoomable-buttons { inset: auto 0 0 auto }
+.follow { position: absolute; inset: auto auto 0 0 }
 .follow[aria-pressed="true"] { background: var(--yellow) }
 
 /* The grain has a layer of its own, so that it isn't worked out again for each frame. */
@@ -284,7 +298,7 @@ dialog.prize {
   }
 
   h1 { font-size: clamp(1.3rem, 6.2vw, 2.4rem) }
-  .sheet { height: min(66vw, 72svh) }
+  .sheet { height: calc(min(66vw, 72svh) + var(--button-strip)) }
   .narration { flex: none; min-height: 11.5rem }
   .narration > .sentence { font-size: 1.05rem }
 }

@@ -12,7 +12,7 @@ import ./search
 import ./tracing
 
 // A close-up shows about this many square units of the print, which is a yard and its surroundings.
-const close_up_area = 620.0 * 620.0
+const close_up_area = 560.0 * 560.0
 
 var zoom = Zoom()
 
@@ -65,7 +65,7 @@ pub view Lens() {
   task measure_frame {
     run while @is_following
 
-    await page.watch_rect(".block", frame => {
+    await page.watch_rect(".zoomable-frame", frame => {
       if frame is some(box) and box.width > 0.0 and box.height > 0.0 {
         @frame_shape = box.width / box.height
       }

@@ -9,7 +9,7 @@ const larger_screens: List<(Int, Int)> = [(820, 1180), (1180, 820), (1280, 800),
 const screens = upright_phones + sideways_phones + larger_screens
 
 fn is_in_frame(tab: BrowserTab, family: Str) -> Bool {
-  tab.bounding_box(css("[data-family={family}] .hearth")).overlaps(tab.bounding_box(css(".block")))
+  tab.bounding_box(css("[data-family={family}] .hearth")).overlaps(picture(tab))
 }
 
 fn picture(tab: BrowserTab) -> BoundingBox { tab.bounding_box(css(".zoomable-frame")) }
@@ -95,4 +95,13 @@ test "no button lies over the picture or another button, on any screen" {
   for button in tab.bounding_boxes(css(".block button")) {
     expect all.count(other => other.overlaps(button)) == 1
   }
+}
+
+test "on a phone, the girl is large enough to make out as her milk rises, and to press" {
+  tab = open_following(1, 390, 800, is_touch: each(true, false))
+  scrub(tab, 2700)
+  girl = tab.bounding_box(css("[data-family=gamage] .person:not(:has(~ .person))"))
+  expect girl.width >= 35.0 and girl.height >= 49.4 and shows(tab, "[data-family=gamage]")
+  tab.click("Kumari Gamage")
+  expect tab.is_visible("Kumari saw it.")
 }
