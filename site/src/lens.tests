@@ -1,5 +1,5 @@
 import test_tabs { BoundingBox, BrowserTab, css, wait }
-import ./helpers { open_following, open_still, scrub }
+import ./helpers { open_following, open_still, scrub, time_of }
 
 with test_tabs
 
@@ -27,6 +27,18 @@ fn shows(tab: BrowserTab, selector: Str) -> Bool {
   tab.bounding_boxes(css(selector)).all(box => {
     is_within(box, frame) and not covers.any(cover => cover.overlaps(box))
   })
+}
+
+// The milk that has only just reached a lane is the shortest stream.
+fn shows_newest_stream(tab: BrowserTab) -> Bool {
+  newest = tab.bounding_boxes(css(".stream")).min_by(box => box.width) else return false
+  is_within(newest, picture(tab))
+}
+
+// Where the print lies in its frame, and how large, however far the page has scrolled.
+fn framing(tab: BrowserTab) -> List<F64> {
+  (print, frame) = (tab.bounding_box(css(".layers")), picture(tab))
+  [print.x - frame.x, print.y - frame.y, print.width].map(pixels => pixels.round_to(1))
 }
 
 test "following keeps the pot that's going in the frame, and a second press shows everything" {
@@ -104,4 +116,43 @@ test "on a phone, the girl is large enough to make out as her milk rises, and to
   expect girl.width >= 35.0 and girl.height >= 49.4 and shows(tab, "[data-family=gamage]")
   tab.click("Kumari Gamage")
   expect tab.is_visible("Kumari saw it.")
+}
+
+test "a line about an animal shows it, though the last pot to go was far away" {
+  (seed, line, time, animal) = each(
+    (1, "The Weerasinghes’ milk draws a wild piglet,", 2453, "piglet"),
+    (308, "The Bandaras’ milk draws a dog,", 2465, "dog"),
+  )
+
+  tab = open_following(seed, 390, 800)
+  scrub(tab, 2700)
+  tab.click(line)
+  expect time_of(tab) == time
+  expect shows(tab, "[data-animal={animal}]") and shows_newest_stream(tab)
+}
+
+test "stepping shows the elephant and the monkey, framed the same on the way back" {
+  set_time_limit(120s)
+  tab = open_following(1, 1280, 800, is_touch: false)
+  var framings = List<(Int, List<F64>)>()
+  for (time, animal) in [(2872, "elephant"), (4092, "monkey")] {
+    while time_of(tab) < time { tab.click("Next event") }
+    expect time_of(tab) == time and shows(tab, "[data-animal={animal}]")
+    framings.push((time, framing(tab)))
+  }
+
+  scrub(tab, 5400)
+  for (time, onward) in reverse framings {
+    while time_of(tab) > time { tab.click("Previous event") }
+    expect time_of(tab) == time and framing(tab) == onward
+  }
+}
+
+test "the Heraths stay in the picture until they cheer" {
+  set_time_limit(120s)
+  tab = open_following(1, 390, 800)
+  for time in 2281..=2501 by 10 {
+    scrub(tab, time)
+    expect shows(tab, "[data-family=herath]")
+  }
 }
