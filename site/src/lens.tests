@@ -1,5 +1,7 @@
 import test_tabs { BoundingBox, BrowserTab, css, wait }
 import ./helpers { open_following, open_still, scrub, time_of }
+import ./rules/cues
+import ./rules/morning { Morning }
 
 with test_tabs
 
@@ -154,5 +156,38 @@ test "the Heraths stay in the picture until they cheer" {
   for time in 2281..=2501 by 10 {
     scrub(tab, time)
     expect shows(tab, "[data-family=herath]")
+  }
+}
+
+fn family_at(day: Morning, pot: Int) -> Text { "[data-family={day.household(pot).family.name}]" }
+
+// A selector for whoever one of a pot's four lines tells of.
+fn told_of(day: Morning, pot: Int, line: Int) -> Text {
+  (family, mishap) = (family_at(day, pot), "[data-pot='{pot}']")
+  if pot == 0 { return "{mishap}, {family}" }
+  match line {
+    0 => "{mishap} .animal"
+    1 => "{mishap} :is(.animal, .bystander)"
+    2 => "{mishap} .load, {family}"
+    else => family
+  }
+}
+
+test "on every screen, each stop shows what its line tells of, and each family is seen to cheer" {
+  set_time_limit(180s)
+  screen = each(0..screens.size)
+  ((width, height), seed) = (screens[screen], 1 + screen)
+  (tab, day) = (open_following(seed, width, height), Morning(seed))
+  for pot in 0..12 {
+    for line in 0..4 {
+      tab.press("l")
+      expect shows(tab, told_of(day, pot, line))
+      if pot > 0 and line == 0 { expect shows_newest_stream(tab) }
+    }
+  }
+
+  for pot in 0..12 {
+    scrub(tab, day.chain.spills_at(pot) + cues.cheers)
+    expect shows(tab, family_at(day, pot))
   }
 }
