@@ -7,12 +7,8 @@ import ./player
 import ./print { Print }
 import ./scene/camera
 import ./scene/layout
-import ./scene/timing { mix }
 import ./search
 import ./tracing
-
-// A close-up shows about this many square units of the print, which is a yard and its surroundings.
-const close_up_area = 560.0 * 560.0
 
 var zoom = Zoom()
 
@@ -24,24 +20,14 @@ var followed: Zoom? = none
 live is_following = @followed == @zoom
 
 fn follow() {
-  focus = camera.focus(player.day, player.time)
-  across = (close_up_area * @frame_shape).sqrt() / layout.width
-  down = (close_up_area / @frame_shape).sqrt() / layout.height
-  closest = 1.0 / min(across, down)
-  scale = mix(closest, 1.0, camera.drawn_back(player.day, player.time))
+  shot = camera.shot(player.day, player.time, @frame_shape)
   @zoom = Zoom(
-    scale: scale,
-    x: kept_inside(focus.x / layout.width, across * closest / scale),
-    y: kept_inside(focus.y / layout.height, down * closest / scale),
+    scale: camera.enlargement(shot),
+    x: shot.middle().x / layout.width,
+    y: shot.middle().y / layout.height,
   )
 
   @followed = @zoom
-}
-
-// Moves the middle of a view that shows `share` of the print, until it doesn't hang over an edge.
-fn kept_inside(middle: F64, share: F64) -> F64 {
-  half = min(share, 1.0) / 2.0
-  middle.clamp(half, 1.0 - half)
 }
 
 fn show_all() {

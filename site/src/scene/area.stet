@@ -1,0 +1,28 @@
+// An upright rectangle of the print.
+import ./point { Point }
+
+pub data Area { top_left: Point, bottom_right: Point }
+
+// The area between two opposite corners, whichever they are.
+pub fn Area.new(a: Point, b: Point) -> Area {
+  Area { top_left: least(a, b), bottom_right: most(a, b) }
+}
+
+pub fn Area.size(self) -> Point { @bottom_right - @top_left }
+pub fn Area.middle(self) -> Point { @top_left.toward(@bottom_right, 0.5) }
+
+// The smallest area that holds both.
+pub fn Area.joined(self, other: Area) -> Area {
+  Area(least(@top_left, other.top_left), most(@bottom_right, other.bottom_right))
+}
+
+// Whatever both areas hold is held all the way from one to the other.
+pub fn Area.toward(self, other: Area, share: F64) -> Area {
+  Area(@top_left.toward(other.top_left, share), @bottom_right.toward(other.bottom_right, share))
+}
+
+fn least(a: Point, b: Point) -> Point { Point(min(a.x, b.x), min(a.y, b.y)) }
+fn most(a: Point, b: Point) -> Point { Point(max(a.x, b.x), max(a.y, b.y)) }
+
+expect Area(Point(4.0, 1.0), Point(2.0, 3.0)).joined(Area(Point(3.0, 0.0), Point(7.0, 2.0)))
+  == Area { top_left: Point(2.0, 0.0), bottom_right: Point(7.0, 3.0) }
