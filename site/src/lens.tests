@@ -191,3 +191,12 @@ test "on every screen, each stop shows what its line tells of, and each family i
     expect shows(tab, family_at(day, pot))
   }
 }
+
+test "a phone on its side opens with a wide picture, and with the timeline on the screen too" {
+  (width, height) = sideways_phones[each(0..sideways_phones.size)]
+  tab = open_following(308, width, height)
+  screen = BoundingBox { x: 0.0, y: 0.0, width: F64(width), height: F64(height) }
+  expect picture(tab).width > 0.8 * screen.width
+  expect tab.bounding_boxes(css(".block, .timeline")).all(box => is_within(box, screen))
+  expect tab.bounding_box(css("body")).y == 0.0 and not tab.overflows_horizontally(css("html"))
+}
