@@ -312,3 +312,33 @@ dialog.prize {
   .clock { margin-left: auto }
   .seal { top: -0.6rem; left: -0.5rem }
 }
+
+/* A phone on its side is filled by the picture and the timeline, and the words come after them. */
+@media (height < 500px) and (aspect-ratio >= 3 / 2) {
+  main {
+    grid-template:
+      "sheet sheet"
+      "timeline timeline"
+      "notes title"
+      "footer footer" / minmax(0, 2fr) minmax(0, 1fr);
+    gap: 0.5rem 1rem;
+    height: auto;
+    padding: 0.5rem 0.75rem;
+  }
+
+  h1 { font-size: 1.5rem }
+  .sheet { height: calc(100svh - 60px - 1.5rem) }
+  .block { width: 100%; height: 100%; padding: 0 4.5rem 0 0 }
+  .zoomable-buttons { right: 1rem; display: flex; flex-direction: column }
+  .timeline { flex-direction: row; align-items: center }
+  .narration { flex: none; min-height: 11.5rem }
+
+  .follow {
+    inset: 0 0 auto auto;
+    flex-direction: column;
+    width: 4rem;
+    height: auto;
+    padding: 0.4rem 0;
+    white-space: normal;
+  }
+}
