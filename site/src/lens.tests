@@ -1,4 +1,4 @@
-import test_tabs { BoundingBox, BrowserTab, css, wait }
+import test_tabs { BoundingBox, BrowserTab, becomes_true, css, wait }
 import ./helpers { open_following, open_still, scrub, time_of }
 import ./rules/cues
 import ./rules/morning { Morning }
@@ -17,6 +17,10 @@ fn is_in_frame(tab: BrowserTab, family: Str) -> Bool {
 fn picture(tab: BrowserTab) -> BoundingBox { tab.bounding_box(css(".zoomable-frame")) }
 
 fn buttons(tab: BrowserTab) -> List<BoundingBox> { tab.bounding_boxes(css("button")) }
+
+fn window(width: Int, height: Int) -> BoundingBox {
+  BoundingBox { x: 0.0, y: 0.0, width: F64(width), height: F64(height) }
+}
 
 fn is_within(inner: BoundingBox, outer: BoundingBox) -> Bool {
   outer.x <= inner.x <= outer.x + outer.width - inner.width
@@ -195,8 +199,26 @@ test "on every screen, each stop shows what its line tells of, and each family i
 test "a phone on its side opens with a wide picture, and with the timeline on the screen too" {
   (width, height) = sideways_phones[each(0..sideways_phones.size)]
   tab = open_following(308, width, height)
-  screen = BoundingBox { x: 0.0, y: 0.0, width: F64(width), height: F64(height) }
+  screen = window(width, height)
   expect picture(tab).width > 0.8 * screen.width
   expect tab.bounding_boxes(css(".block, .timeline")).all(box => is_within(box, screen))
   expect tab.bounding_box(css("body")).y == 0.0 and not tab.overflows_horizontally(css("html"))
+}
+
+test "a stop brings back a close-up that has been scrolled off the screen" {
+  tab = open_following(1, 844, 390)
+  scrub(tab, 2700)
+  tab.hover("Another morning")
+  expect picture(tab).y < -100.0
+  tab.click(each("The Weerasinghes’ milk draws a wild piglet,", "Next event", "Previous event"))
+  expect becomes_true(2s, () => is_within(picture(tab), window(844, 390)))
+}
+
+test "a stop doesn't scroll the page unless following is on" {
+  tab = open_following(1, 844, 390)
+  tab.click("Follow closely")
+  tab.hover("Another morning")
+  tab.click("who hurries over from next door")
+  wait(2s)
+  expect picture(tab).y < -100.0
 }
