@@ -41,6 +41,13 @@ task keep_up {
   if @is_following { follow() } else { @followed = none }
 }
 
+// On a small screen, reaching a line of the story can scroll the picture out of sight.
+task keep_on_screen {
+  restart on player.stops_made
+
+  if @is_following and player.stops_made > 0 { Window.scroll_into_view("picture") }
+}
+
 // On a phone, the whole village is too small to make out a face.
 task begin_close_on_phones {
   (width, height) = Window.size()
@@ -58,7 +65,7 @@ pub view Lens() {
     })
   }
 
-  <div class="block" class.following={@is_following}>
+  <div id="picture" class="block" class.following={@is_following}>
     <Zoomable label="The village" fills most={6.0} zoom={edit @zoom}>
       <div class="layers">
         <Print

@@ -56,7 +56,7 @@ view Sentence(pot: Pot) {
       <button
         class="plain clause"
         class.inked={player.time >= clause.begins}
-        on.click={player.seek(clause.best_seen())}
+        on.click={player.stop_at(clause.best_seen())}
       >
         {clause.words}
       </button>

@@ -14,6 +14,7 @@ pub live day = Morning(@seed)
 
 pub var time: Time = 0
 pub var is_playing = false
+pub var stops_made = 0
 
 // Taking hold of the morning stops it from playing by itself.
 pub fn seek(seconds: Int) {
@@ -21,8 +22,14 @@ pub fn seek(seconds: Int) {
   @time = clock.nearest(seconds)
 }
 
-pub fn step_back() { seek(story.stop_before(@day, @time)) }
-pub fn step_on() { seek(story.stop_after(@day, @time)) }
+// Goes to a moment that the story tells of.
+pub fn stop_at(seconds: Int) {
+  seek(seconds)
+  @stops_made += 1
+}
+
+pub fn step_back() { stop_at(story.stop_before(@day, @time)) }
+pub fn step_on() { stop_at(story.stop_after(@day, @time)) }
 
 pub fn pause() { @is_playing = false }
 
