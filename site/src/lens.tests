@@ -222,3 +222,49 @@ test "a stop doesn't scroll the page unless following is on" {
   wait(2s)
   expect picture(tab).y < -100.0
 }
+
+test "a moment is framed the same however it's reached" {
+  set_time_limit(120s)
+  tab = open_following(1, 390, 800)
+  scrub(tab, each(2350, 2480, 2640))
+  tab.click("Play")
+  wait(1s)
+  tab.click("Pause")
+  (moment, played) = (time_of(tab), framing(tab))
+  for from in [0, moment - 1, moment + 1, 5400] {
+    scrub(tab, from)
+    scrub(tab, moment)
+    expect framing(tab) == played
+  }
+
+  tab.click("Zoom in")
+  wait(1s)
+  expect framing(tab) != played
+  tab.click("Follow closely")
+  expect framing(tab) == played
+}
+
+test "turning the phone goes on following, framed as if it had always been that way up" {
+  set_time_limit(120s)
+  moment = each(2453, 2700, 5400)
+  tab = open_following(1, 390, 800)
+  scrub(tab, moment)
+  for (width, height) in [(844, 390), (390, 800)] {
+    tab.resize(width, height)
+    wait(1s)
+    turned = framing(tab)
+    expect tab.attribute("Follow closely", "aria-pressed") == "true"
+    fresh = open_following(1, width, height)
+    scrub(fresh, moment)
+    expect framing(fresh) == turned
+  }
+}
+
+test "dragging by hand takes over from following" {
+  tab = open_following(1, 390, 800)
+  scrub(tab, 2700)
+  tab.finger_down(css(".zoomable-frame"), 300.0, 20.0)
+  tab.finger_move(css(".zoomable-frame"), 200.0, 30.0)
+  tab.finger_up()
+  expect tab.attribute("Follow closely", "aria-pressed") == "false"
+}
