@@ -12,7 +12,8 @@
   color-scheme: only light;
 }
 
-body { background: var(--paper); color: var(--black); line-height: 1.35 }
+html, body { background: var(--paper) }
+body { min-height: 100dvh; color: var(--black); line-height: 1.35 }
 
 /* The print takes all the room that it can, with the timeline below it and the words beside it. */
 main {
