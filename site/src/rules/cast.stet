@@ -43,7 +43,7 @@ pub table Bystander | called: Str          | loses: Str {
   kite_flier        | "a schoolboy"        | "kite swoops over"
   balloon_seller    | "the balloon seller" | "balloons drift across"
   hen_keeper        | "the egg lady"       | "hens flap through"
-  uncle             | "somebody's uncle"   | "firecrackers go banging through"
+  uncle             | "somebody’s uncle"   | "firecrackers go banging through"
   dancer            | "the dancer"         | "demon mask bounds through"
   carter            | "the carter"         | "spare wheel trundles through"
 }
