@@ -328,7 +328,7 @@ dialog.prize {
   }
 
   h1 { font-size: 1.5rem }
-  .sheet { height: calc(100svh - 60px - 1.5rem) }
+  .sheet { height: calc(100svh - 60px - 1.5rem); min-height: 12rem }
   .block { width: 100%; height: 100%; padding: 0 4.5rem 0 0 }
   .zoomable-buttons { right: 1rem; display: flex; flex-direction: column }
   .timeline { flex-direction: row; align-items: center }
