@@ -1,6 +1,7 @@
 import test_tabs { css, open_blank_tab }
 import ./helpers { open_still, scrub, time_of }
 import ./rules/cast { Family }
+import ./rules/morning { Morning }
 
 with test_tabs
 
@@ -24,6 +25,15 @@ test "another morning starts from dawn at its own address, and Back returns to t
 test "a seed that can't be read gives the first morning" {
   tab = open_still("/?seed={each("", "milk", "1.5", "99999999999999999999")}")
   expect tab.is_visible("Morning no. 1")
+}
+
+// The page deals in JavaScript, whose own numbers are only exact up to 2^53.
+test "the page deals the morning that the proofs are about, even for the largest seeds" {
+  seed = each(0, -1, 9_007_199_254_740_993, Int.max_value(), Int.min_value())
+  (tab, day) = (open_still("/?seed={seed}"), Morning(seed))
+  expect tab.texts(css(".edition")) == ["Morning no. {seed}"]
+  expect tab.texts(css(".nameplate"))
+    == List.filled_by(12, pot => "{day.household(pot).family.surname}")
 }
 
 test "on a phone the page fits, and starts close up" {

@@ -45,7 +45,7 @@ pub fn Chain.new(edit rng: Rng) -> Chain {
 // Trouble usually goes on from the latest spill, which makes long chains. Now and then, and at a
 // dead end, an older spill starts a branch.
 fn pick_next(links: [Link], edit rng: Rng) -> Link {
-  require links.size < plots.count
+  require 0 < links.size < plots.count
   claim can_follow(links, result)
 
   all = openings(links)
@@ -56,9 +56,11 @@ fn pick_next(links: [Link], edit rng: Rng) -> Link {
 
 // Every way in which a spill so far could reach a neighbor whose pot has yet to go.
 fn openings(links: [Link]) -> List<Link> {
-  require links.size < plots.count
+  require 0 < links.size < plots.count
   claim every link in result { can_follow(links, link) }
+  claim result.size > 0
 
+  proof trouble_can_always_spread(links)
   var found = List<Link>()
   for plot in 0..plots.count {
     if links.any(link => link.plot == plot) { continue }
@@ -68,6 +70,28 @@ fn openings(links: [Link]) -> List<Link> {
   }
 
   found
+}
+
+spec fn has_gone(links: [Link], plot: Int) -> Bool {
+  any link in links { link.plot == plot }
+}
+
+spec fn is_open(links: [Link], plot: Plot) -> Bool {
+  not has_gone(links, plot) and any link in links { are_neighbors(link.plot, plot) }
+}
+
+// The village is all of a piece, so until every pot has gone, one that has is beside one that
+// hasn't.
+proof fn trouble_can_always_spread(links: [Link]) {
+  require 0 < links.size < plots.count
+  claim any plot in 0..plots.count { is_open(links, plot) }
+
+  if every plot in 0..plots.count { has_gone(links, plot) } {
+    pigeonhole(range_list(0, plots.count), plot => plot, links.map(link => Int(link.plot)))
+  }
+
+  prove any plot in 0..plots.count { not has_gone(links, plot) }
+  prove has_gone(links, links[0].plot)
 }
 
 pub fn Chain.plot(self, pot: Pot) -> Plot { @links[pot].plot }

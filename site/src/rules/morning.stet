@@ -28,6 +28,10 @@ pub type Morning {
 const earliest_witness = 3
 
 pub fn Morning.new(seed: Int) -> Morning {
+  // Every seed deals a morning, so the promises about mornings leave no seed out.
+  claim terminates
+  claim never panics
+
   var rng = random.new(seed)
   chain = Chain(edit rng)
   witness = earliest_witness + rng.below(plots.count - earliest_witness)
