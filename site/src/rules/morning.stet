@@ -23,6 +23,14 @@ pub type Morning {
 }
   claim @households.size == plots.count
   claim @animals.size == plots.count - 1 and @bystanders.size == plots.count - 1
+  claim @animals[0] == :cat and @bystanders[0] == :drummer
+
+  // Nobody is cast twice, so a name in the story can only mean one figure on the print.
+  claim @households.all_distinct(home => home.family)
+  claim @animals.all_distinct(animal => animal) and @bystanders.all_distinct(person => person)
+
+  // Every girl has relatives to miss the milk, and a yard has room for four.
+  claim every home in @households { 3 <= home.relatives.size <= 4 }
 
 // The witness is never at the first few pots, which are there to teach the joke.
 const earliest_witness = 3
@@ -37,14 +45,29 @@ pub fn Morning.new(seed: Int) -> Morning {
   witness = earliest_witness + rng.below(plots.count - earliest_witness)
 
   // The cat and the drummer always open the show.
-  var animals: List<Animal> = Animal.all, bystanders: List<Bystander> = Bystander.all
-  rng.shuffle(edit animals[1..])
-  rng.shuffle(edit bystanders[1..])
+  animals = running_order(Animal.all, edit rng)
+  bystanders = running_order(Bystander.all, edit rng)
 
   Morning { seed, chain, witness, households: deal_households(edit rng), animals, bystanders }
 }
 
+// Shuffles all but the first.
+fn running_order<T: Copy + Equal>(players: [T], edit rng: Rng) -> List<T> {
+  require players.size > 0
+  claim result.size == players.size and result[0] == players[0]
+  claim result.all_distinct(player => player) == players.all_distinct(player => player)
+
+  var order: List<T> = players
+  rng.shuffle(edit order[1..])
+  prove is_permutation(order, players)
+  proof permutation_distinct(order, players, player => player)
+  order
+}
+
 fn deal_households(edit rng: Rng) -> List<Household> {
+  claim result.size == plots.count and result.all_distinct(home => home.family)
+  claim every home in result { 3 <= home.relatives.size <= 4 }
+
   var households = List<Household>()
   for family in Family.all {
     size = 3 + rng.below(2)

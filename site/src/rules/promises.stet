@@ -3,7 +3,7 @@ import ./cast { Member }
 import ./chain { Pot }
 import ./clock { Time }
 import ./cues
-import ./morning { Morning }
+import ./morning { Mishap, Morning }
 import ./plots
 
 pub proof fn all_is_calm_at_first(day: Morning, pot: Pot, member: Member) {
@@ -46,5 +46,17 @@ pub proof fn every_mishap_has_a_cause(day: Morning, pot: Pot, member: Member, ti
 pub proof fn pots_go_one_at_a_time(day: Morning, earlier: Pot, later: Pot, time: Time) {
   claim if earlier < later and cues.animal(day.cue(later, time)) != :asleep {
     cues.milk(day.cue(earlier, time)) == :spilled
+  }
+}
+
+pub proof fn the_cat_and_the_drummer_open_the_show(day: Morning) {
+  claim day.mishap(1) == Mishap { cause: 0, animal: :cat, bystander: :drummer }
+}
+
+pub proof fn nobody_is_cast_twice(day: Morning, earlier: Pot, later: Pot) {
+  require earlier < later
+  claim day.household(earlier).family != day.household(later).family
+  claim if day.mishap(earlier) is some(one) and day.mishap(later) is some(other) {
+    one.animal != other.animal and one.bystander != other.bystander
   }
 }
