@@ -85,6 +85,28 @@ test "the astrologer is speaking when the first pot goes" {
   expect tab.texts(css(".speech")) == ["Don’t look away!"]
 }
 
+test "the astrologer starts, hurries over, and speaks from behind the first family" {
+  seed = each(1, 2, 3)
+  (tab, family) = (open_still("/?seed={seed}"), gathering(Morning(seed), 0))
+  (his_part, astrologer) = (".commotion[data-pot='0']", ".commotion[data-pot='0'] > .person")
+  (start, girl) = (x_of(tab, astrologer), x_of(tab, "{family} {the_girl}"))
+  expect tab.count(css("{his_part} :is(.animal, .load, [data-face=gasp])")) == 0
+  tab.click("The first steam of the year alerts the astrologer,")
+  expect tab.count(css("{astrologer} [data-face=gasp]")) == 1 and x_of(tab, astrologer) == start
+  tab.click("Next event")
+  expect x_of(tab, astrologer) != start and tab.count(css(".speech")) == 0
+  expect facing_pot(tab, family) == tab.count(css("{family} .person"))
+  tab.click("Next event")
+  expect tab.texts(css("{his_part} .speech")) == ["Don’t look away!"]
+  (speaker, hearth) = (x_of(tab, astrologer), x_of(tab, "{family} .hearth"))
+  expect min(speaker, hearth) < girl < max(speaker, hearth) and (speaker - hearth).abs() < 220.0
+  expect facing_pot(tab, family) == 0
+  scrub(tab, 400)
+  expect tab.texts(css(".speech")) == ["… Ah."]
+  scrub(tab, 500)
+  expect tab.count(css(".speech")) == 0 and tab.count(css("{astrologer} [data-face=laugh]")) == 1
+}
+
 // The place and size of every shape on the print, in the order in which they're drawn.
 fn shapes(tab: BrowserTab) -> List<BoundingBox> {
   tab.bounding_boxes(css(".print :is(path, circle, ellipse, text)"))

@@ -101,15 +101,15 @@ view Cargo(bystander: Bystander, crossing: Crossing, yard: Yard, cue: Cue) {
 
 // The first mishap is his, and all he wanted was to help.
 view Astrologer(yard: Yard, cue: Cue) {
-  at = routes.astrologer(yard, cue)
+  (at, state) = (routes.astrologer(yard, cue), cues.astrologer(cue))
 
   <Person at={at} facing={yard.facing} look={looks.astrologer} pose={pose.of_astrologer(cue)}/>
-  if cues.wakes <= cue < cues.trips { <Exclamation at={at - Point(0.0, 108.0)}/> }
-  if cues.turns <= cue < cues.cheers {
+  if state == :startled { <Exclamation at={at - Point(0.0, 108.0)}/> }
+  if state is :warning | :sheepish {
     <Speech
       at={at - Point(0.0, 134.0)}
       facing={yard.facing}
-      words={if cue < cues.lands { "Don’t look away!" } else { "… Ah." }}
+      words={if state == :warning { "Don’t look away!" } else { "… Ah." }}
     />
   }
 }

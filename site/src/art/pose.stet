@@ -126,18 +126,11 @@ fn tumbling(cue: Cue) -> Pose {
 }
 
 pub fn of_astrologer(cue: Cue) -> Pose {
-  if cue < cues.wakes {
-    return Pose { nod: 24.0, near: Arm(20.0, 100.0), far: Arm(35.0, 105.0) }
-  }
-
-  if cue < cues.trips { return astonished(progress(cue, cues.wakes, cues.dashes)) }
-  if cue < cues.turns {
-    return Pose { ..carrying(:aloft, 2 * cue), lean: 14.0, face: :gasp }
-  }
-
-  if cue < cues.cheers {
-    Pose { far: Arm(95.0, 160.0 + 20.0 * sway(cue, 24)), face: :gasp }
-  } else {
-    dancing(cue, 5)
+  match cues.astrologer(cue) {
+    :reading => Pose { nod: 24.0, near: Arm(20.0, 100.0), far: Arm(35.0, 105.0) }
+    :startled => astonished(progress(cue, cues.wakes, cues.dashes))
+    :hurrying => Pose { ..carrying(:aloft, 2 * cue), lean: 14.0, face: :gasp }
+    :warning | :sheepish => Pose { far: Arm(95.0, 160.0 + 20.0 * sway(cue, 24)), face: :gasp }
+    :cheering => dancing(cue, 5)
   }
 }

@@ -21,6 +21,7 @@ pub const cheers = 135
 pub type AnimalState = asleep | alert | dashing | lapping
 pub type BystanderState = strolling | fallen | cheering
 pub type LoadState = carried | loose | crossing | landed
+pub type AstrologerState = reading | startled | hurrying | warning | sheepish | cheering
 pub type Mood = watching | distracted | astonished | celebrating
 pub type MilkState = warming | rising | spilling | spilled
 
@@ -39,6 +40,15 @@ pub fn load(cue: Cue) -> LoadState {
   if cue < trips { return :carried }
   if cue < turns { return :loose }
   if cue < lands { :crossing } else { :landed }
+}
+
+// The first pot has no animal, bystander or load. The astrologer plays all of their parts.
+pub fn astrologer(cue: Cue) -> AstrologerState {
+  if cue < wakes { return :reading }
+  if cue < trips { return :startled }
+  if cue < turns { return :hurrying }
+  if cue < lands { return :warning }
+  if cue < cheers { :sheepish } else { :cheering }
 }
 
 pub fn family(cue: Cue) -> Mood {

@@ -21,6 +21,7 @@ pub type Morning {
   animals: List<Animal>,
   bystanders: List<Bystander>,
 }
+  claim @witness >= earliest_witness
   claim @households.size == plots.count
   claim @animals.size == plots.count - 1 and @bystanders.size == plots.count - 1
   claim @animals[0] == :cat and @bystanders[0] == :drummer

@@ -2,13 +2,14 @@
 import ./cast { Member }
 import ./chain { Pot }
 import ./clock { Time }
-import ./cues
+import ./cues { Cue }
 import ./morning { Mishap, Morning }
 import ./plots
 
 pub proof fn all_is_calm_at_first(day: Morning, pot: Pot, member: Member) {
-  claim cues.milk(day.cue(pot, 0)) == :warming and cues.animal(day.cue(pot, 0)) == :asleep
-  claim day.mood(pot, member, 0) == :watching
+  spec cue = day.cue(pot, 0)
+  claim cues.milk(cue) == :warming and day.mood(pot, member, 0) == :watching
+  claim if pot == 0 { cues.astrologer(cue) == :reading } else { cues.animal(cue) == :asleep }
 }
 
 pub proof fn every_pot_overflows_and_everyone_celebrates(day: Morning, pot: Pot, member: Member) {
@@ -30,20 +31,52 @@ pub proof fn only_one_child_sees_milk_rise(day: Morning, pot: Pot, member: Membe
   claim if milk == :rising and is_witness { mood == :watching }
 }
 
+// The first family turns because the astrologer has spoken, and no spill can be blamed for that.
+pub proof fn the_astrologer_causes_the_first_mishap(day: Morning, member: Member, time: Time) {
+  spec cue = day.cue(0, time)
+  spec astrologer = cues.astrologer(cue)
+  spec is_distracted = day.mood(0, member, time) == :distracted
+  claim day.mishap(0) is none
+  claim if is_distracted { astrologer is :warning | :sheepish }
+  claim if astrologer == :warning { is_distracted }
+  claim if cues.milk(cue) == :rising { astrologer == :warning }
+  claim if astrologer is :reading | :startled | :hurrying {
+    every pot: Pot { cues.milk(day.cue(pot, time)) == :warming }
+  }
+}
+
 // Each line follows one effect back to its cause, from the turned heads to a neighbor's spill.
-pub proof fn every_mishap_has_a_cause(day: Morning, pot: Pot, member: Member, time: Time) {
+pub proof fn a_spill_causes_every_other_mishap(day: Morning, pot: Pot, member: Member, time: Time) {
+  require pot > 0
   spec cue = day.cue(pot, time)
   claim if day.mood(pot, member, time) == :distracted { cues.load(cue) is :crossing | :landed }
   claim if cues.load(cue) != :carried { cues.bystander(cue) != :strolling }
   claim if cues.bystander(cue) != :strolling { cues.animal(cue) is :dashing | :lapping }
-  claim if cues.animal(cue) != :asleep and day.mishap(pot) is some(mishap) {
-    cues.milk(day.cue(mishap.cause, time)) == :spilled
+  claim if cues.animal(cue) != :asleep {
+    day.mishap(pot) is some(mishap)
+      and cues.milk(day.cue(mishap.cause, time)) == :spilled
       and plots.are_neighbors(day.chain.plot(mishap.cause), day.chain.plot(pot))
   }
 }
 
+// A cause that lasted no time would still come first, but nobody could see it. Thirty village
+// seconds take half a second to play.
+pub proof fn each_cause_shows_before_its_effect(cue: Cue) {
+  require -clock.end <= cue <= clock.end
+  spec earlier = cue - 30
+  claim if cues.animal(cue) == :dashing { cues.animal(earlier) != :asleep }
+  claim if cues.bystander(cue) == :fallen { cues.animal(earlier) is :dashing | :lapping }
+  claim if cues.family(cue) == :distracted { cues.load(earlier) != :carried }
+  claim if cues.astrologer(cue) == :hurrying { cues.astrologer(earlier) != :reading }
+  claim if cues.astrologer(cue) == :warning { cues.astrologer(earlier) is :hurrying | :warning }
+}
+
 // Whoever is hunting for the child never has to watch two pots at once.
 pub proof fn pots_go_one_at_a_time(day: Morning, earlier: Pot, later: Pot, time: Time) {
+  claim if earlier < later and cues.milk(day.cue(later, time)) != :warming {
+    cues.milk(day.cue(earlier, time)) == :spilled
+  }
+
   claim if earlier < later and cues.animal(day.cue(later, time)) != :asleep {
     cues.milk(day.cue(earlier, time)) == :spilled
   }
