@@ -1,4 +1,6 @@
-import test_tabs { BrowserTab, open_blank_tab, open_tab }
+import test_tabs { BrowserTab, css, open_blank_tab, open_tab }
+import ./rules/morning { Morning }
+import ./scene/point { Point }
 
 pub fn open_still(address: Str = "/") -> BrowserTab {
   tab = open_tab(address)
@@ -22,4 +24,19 @@ pub fn scrub(tab: BrowserTab, time: Int) { tab.type("Time of morning", "{time}")
 
 pub fn time_of(tab: BrowserTab) -> Int {
   tab.value("Time of morning").to_int() else panic("the slider has no number")
+}
+
+pub fn gathering(day: Morning, pot: Int) -> Text { "[data-family={day.household(pot).family.name}]" }
+
+// Reads "X Y".
+fn point_in(text: Str) -> Point? {
+  (x, y) = text.cut(' ')
+  Point(try x.to_float(), try (try y).to_float())
+}
+
+// Where a drawing stands on the print. Its transform begins "translate(X Y)".
+pub fn place_of(tab: BrowserTab, selector: Str) -> Point {
+  transform = tab.attribute(css(selector), "transform") else panic("it has no transform")
+  (place, _) = (transform.strip_prefix("translate(") else "").cut(')')
+  point_in(place) else panic("its transform has another form")
 }

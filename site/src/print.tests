@@ -1,19 +1,12 @@
 import test_tabs { BoundingBox, BrowserTab, css, wait }
-import ./helpers { open_still, scrub, time_of }
+import ./helpers { gathering, open_still, place_of, scrub, time_of }
 
 with test_tabs
 
 // She is the last of her family to be drawn.
 const the_girl = ".person:not(:has(~ .person))"
 
-fn gathering(day: Morning, pot: Int) -> Text { "[data-family={day.household(pot).family.name}]" }
-
-// Where a drawing stands across the print. Its transform begins "translate(X Y)".
-fn x_of(tab: BrowserTab, selector: Str) -> F64 {
-  transform = tab.attribute(css(selector), "transform") else panic("it has no transform")
-  (x, _) = (transform.strip_prefix("translate(") else "").cut(' ')
-  x.to_float() else panic("its transform has another form")
-}
+fn x_of(tab: BrowserTab, selector: Str) -> F64 { place_of(tab, selector).x }
 
 // How many of a family are drawn facing their pot. Someone who faces left is drawn mirrored.
 fn facing_pot(tab: BrowserTab, family: Str) -> Int {

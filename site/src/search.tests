@@ -1,5 +1,6 @@
 import test_tabs { BrowserTab, css, wait }
-import ./helpers { open_still, scrub, time_of }
+import ./helpers { gathering, open_still, place_of, scrub, time_of }
+import ./rules/morning { Morning }
 
 with test_tabs
 
@@ -70,6 +71,27 @@ test "there are two hints, given one at a time" {
   expect tab.texts(css(".hint")) == ["Her milk rises between 7:14 and 7:30."]
   tab.click("Hint")
   expect tab.texts(css(".hint"))[1] == "She lives in the middle row." and not tab.is_visible("Hint")
+}
+
+// Goes by how many of the twelve hearths are drawn higher up the print than this family's.
+fn row_drawn(tab: BrowserTab, day: Morning, pot: Int) -> Text {
+  heights = List.filled_by(12, other => place_of(tab, "{gathering(day, other)} .hearth").y)
+  ["top", "middle", "bottom"][heights.count(y => y < heights[pot]) / 4]
+}
+
+test "the second hint names the row where she's drawn, and she can be caught there" {
+  (seed, row) = each((8, "top"), (3, "middle"), (2, "bottom"))
+  (tab, day) = (open_still("/?seed={seed}"), Morning(seed))
+  tab.click("Hint")
+  tab.click("Hint")
+  expect tab.texts(css(".hint"))[1] == "She lives in the {row} row."
+  expect row_drawn(tab, day, day.witness) == row
+
+  family = day.household(day.witness).family
+  tab.click("{family.girl} {family.surname}")
+  tab.click("Go to her moment")
+  tab.click("{family.girl} {family.surname}")
+  expect tab.is_visible("{family.girl} saw it.")
 }
 
 test "a new morning starts a new search, and Back returns to the solved one" {

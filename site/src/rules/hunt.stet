@@ -29,6 +29,12 @@ pub fn judge(day: Morning, pot: Pot, time: Time) -> Verdict {
   }
 }
 
+pub proof fn a_mistimed_pick_gives_nothing_away(day: Morning, pot: Pot, time: Time) {
+  spec mother = day.mood(pot, :relative(:mother), time)
+  claim (judge(day, pot, time) == :too_soon) == (mother == :watching)
+  claim (judge(day, pot, time) == :too_late) == (mother is :astonished | :celebrating)
+}
+
 const pots_in_hint = 3
 
 table row_name(row: Int) -> Str {
@@ -37,10 +43,27 @@ table row_name(row: Int) -> Str {
   else => "bottom"
 }
 
-pub fn hints(day: Morning) -> List<Text> {
+// The stretch of the morning that the first hint gives.
+fn hinted_times(day: Morning) -> (Time, Time) {
+  // The clock drops the seconds, and her pot has gone even by the minute that it reads.
+  claim cues.milk(day.cue(day.witness, result.0)) == :warming
+  claim cues.milk(day.cue(day.witness, result.1 - result.1 % 60)) is :spilling | :spilled
+  claim result.1 - result.0 <= 17 * 60
+
   first = day.witness - day.witness % pots_in_hint
   from = clock.nearest(day.chain.spills_at(first) + cues.turns)
   until = clock.nearest(day.chain.spills_at(first + pots_in_hint - 1) + cues.turns_back)
+  (from, until)
+}
+
+pub fn hints(day: Morning) -> List<Text> {
+  spec plot = day.chain.plot(day.witness)
+  claim result.size == 2
+  claim if plot is 0..=3 { result[1] == "She lives in the top row." }
+  claim if plot is 4..=7 { result[1] == "She lives in the middle row." }
+  claim if plot is 8..=11 { result[1] == "She lives in the bottom row." }
+
+  (from, until) = hinted_times(day)
   [
     "Her milk rises between {clock.reading(from)} and {clock.reading(until)}.",
     "She lives in the {row_name(plots.row(day.chain.plot(day.witness)))} row.",

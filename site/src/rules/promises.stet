@@ -48,6 +48,7 @@ pub proof fn the_astrologer_causes_the_first_mishap(day: Morning, member: Member
 // Each line follows one effect back to its cause, from the turned heads to a neighbor's spill.
 pub proof fn a_spill_causes_every_other_mishap(day: Morning, pot: Pot, member: Member, time: Time) {
   require pot > 0
+
   spec cue = day.cue(pot, time)
   claim if day.mood(pot, member, time) == :distracted { cues.load(cue) is :crossing | :landed }
   claim if cues.load(cue) != :carried { cues.bystander(cue) != :strolling }
@@ -63,6 +64,7 @@ pub proof fn a_spill_causes_every_other_mishap(day: Morning, pot: Pot, member: M
 // seconds take half a second to play.
 pub proof fn each_cause_shows_before_its_effect(cue: Cue) {
   require -clock.end <= cue <= clock.end
+
   spec earlier = cue - 30
   claim if cues.animal(cue) == :dashing { cues.animal(earlier) != :asleep }
   claim if cues.bystander(cue) == :fallen { cues.animal(earlier) is :dashing | :lapping }
