@@ -15,10 +15,31 @@ pub fn Clause.best_seen(self) -> Int { @begins + 12 }
 pub fn family_name(day: Morning, pot: Pot) -> Text { "{day.household(pot).family.surname}s" }
 
 pub fn sentence(day: Morning, pot: Pot) -> List<Clause> {
+  claim result.size == 4
+  claim every clause in result { 0 < clause.begins <= clause.best_seen() < clock.end }
+
   words = wording(day, pot)
   List.filled_by(words.size, i => {
     Clause { words: words[i], begins: day.chain.spills_at(pot) + clause_cues[i] }
   })
+}
+
+// Wherever a line stops, the thing that it tells of is going on, and its sentence is the one shown.
+pub proof fn each_line_stops_on_its_event(day: Morning, pot: Pot, line: Int, time: Time) {
+  require 0 <= line < 4
+
+  spec cue = day.cue(pot, time)
+  claim if sentence(day, pot) returns clauses and time == clauses[line].best_seen() {
+    current_pot(day, time) == pot and match (pot, line) {
+      (0, 0) => cues.astrologer(cue) == :startled
+      (0, 1) => cues.astrologer(cue) == :hurrying
+      (0, 2) => cues.astrologer(cue) == :warning
+      (_, 0) => cues.animal(cue) == :alert
+      (_, 1) => cues.animal(cue) == :dashing and cues.bystander(cue) == :fallen
+      (_, 2) => cues.load(cue) == :crossing
+      else => cues.milk(cue) == :spilling and cues.family(cue) == :distracted
+    }
+  }
 }
 
 const punchlines: List<Text> = [
@@ -55,6 +76,11 @@ pub fn current_pot(day: Morning, time: Time) -> Pot {
 }
 
 pub fn pots_spilled(day: Morning, time: Time) -> Int {
+  claim 0 <= result <= plots.count
+  claim every pot: Pot {
+    (pot < result) == (cues.milk(day.cue(pot, time)) is :spilling | :spilled)
+  }
+
   List.filled_by(plots.count, pot => day.cue(pot, time)).count(cue => cue >= cues.spills)
 }
 
