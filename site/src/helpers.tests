@@ -40,3 +40,22 @@ pub fn place_of(tab: BrowserTab, selector: Str) -> Point {
   (place, _) = (transform.strip_prefix("translate(") else "").cut(')')
   point_in(place) else panic("its transform has another form")
 }
+
+// The points of each path that has this class. The paths have to share a parent.
+pub fn paths_of(tab: BrowserTab, class: Str) -> List<List<Point>> {
+  List.filled_by(tab.count(css(".{class}")), i => {
+    path = tab.attribute(css(":nth-child({i + 1} of .{class})"), "d") else panic("it isn't a path")
+    spaced = path.replace("M", " ").replace("L", " ").replace("Q", " ").replace("Z", " ")
+    numbers = spaced.words().list().map(word => word.to_float() else panic("it has other commands"))
+    List.filled_by(numbers.size / 2, at => Point(numbers[2 * at], numbers[2 * at + 1]))
+  })
+}
+
+// How near a path's points come to a spot.
+pub fn gap(path: [Point], spot: Point) -> F64 {
+  path.map(point => (point - spot).length()).min() else panic("the path is empty")
+}
+
+pub fn hearth_of(tab: BrowserTab, day: Morning, pot: Int) -> Point {
+  place_of(tab, "{gathering(day, pot)} .hearth")
+}
