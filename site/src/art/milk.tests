@@ -1,5 +1,5 @@
 // These go by the shapes on the page, and not by the scene's sums.
-import test_tabs { BrowserTab }
+import test_tabs { BrowserTab, css }
 import ../helpers { gap, hearth_of, open_still, paths_of, place_of, scrub }
 import ../rules/cues
 
@@ -56,4 +56,20 @@ test "milk runs from every pot that has gone, and from no other" {
       expect runnels.any(runnel => gap(runnel, hearth) < 20.0) == (pot <= latest)
     }
   }
+}
+
+const inks: [u8] = embed "../../inks.css"
+
+// This is the quick check. test/paper.mjs looks at the colors that reach the screen.
+test "all of the milk is printed with no ink" {
+  expect inks.contains(".milk \{ fill: var(--paper) }")
+  tab = open_still()
+  scrub(tab, 5400)
+  for kind in ["pool", "runnel", "stream"] {
+    expect tab.count(css("[class='milk unlined'] > [class={kind}]")) == tab.count(css(".{kind}"))
+    expect tab.count(css(".{kind}")) >= 12
+  }
+
+  in_pots = ":is(.hearth > ellipse, .froth > path)"
+  expect tab.count(css("{in_pots}:is([class=milk], [class='milk fine'])")) == 12 * 3
 }
