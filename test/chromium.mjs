@@ -7,6 +7,8 @@ import { createServer } from "node:http";
 import { tmpdir } from "node:os";
 import { extname, join } from "node:path";
 
+const longestRun = 8 * 60 * 1000;
+
 const types = {
   ".html": "text/html",
   ".js": "text/javascript",
@@ -33,6 +35,7 @@ function launch(profile) {
   const program = process.env.CHROME_PATH ?? "chromium";
   const child = spawn(program, [...flags, `--user-data-dir=${profile}`], {
     stdio: ["ignore", "ignore", "ignore", "pipe", "pipe"],
+    timeout: longestRun,
   });
   const closed = once(child, "close");
 
@@ -77,7 +80,9 @@ async function settleIn() {
   // This waits for the markup to change, but not for it to be painted, which takes far longer.
   window.scrub = async time => {
     slider().value = time;
-    slider().dispatchEvent(new Event("input", { bubbles: true }));
+    for (const name of ["input", "change"]) {
+      slider().dispatchEvent(new Event(name, { bubbles: true }));
+    }
     await scheduler.postTask(() => {}, { priority: "user-blocking" });
     const shown = () => parseFloat(all(".poured")[0].getAttribute("width")) / 100 * slider().max;
     while (Math.round(shown()) !== time) await nextFrame();

@@ -26,10 +26,16 @@ function bareShares(selector) {
   });
 }
 
+function outlines(selector) {
+  return all(selector).map(shape => getComputedStyle(shape).stroke);
+}
+
 function paperColored(selector) {
   const paper = getComputedStyle(document.body).backgroundColor;
   const isPaper = ({ fill, stroke }) => fill === paper || stroke === paper;
-  return all(selector).filter(shape => isPaper(getComputedStyle(shape))).map(shape => shape.outerHTML);
+  return all(selector)
+    .filter(shape => isPaper(getComputedStyle(shape)))
+    .map(shape => shape.outerHTML);
 }
 
 // The milk that has only just reached a lane is the shortest stream. This selects its runnel.
@@ -67,7 +73,7 @@ await withTab(async tab => {
     assert(Math.min(...await tab.run(() => colorAt(2, 2))) > 210, "the paper isn't pale");
     for (const kind of kindsOfMilk) await expectBare(kind, `at eight in morning ${seed}`);
 
-    const strokes = await tab.run(milk => all(milk).map(one => getComputedStyle(one).stroke), spilt);
+    const strokes = await tab.run(outlines, spilt);
     assert(strokes.every(stroke => stroke === "none"), "spilt milk has an outline");
 
     // The print's chipped margin is bare too.

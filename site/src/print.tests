@@ -1,5 +1,7 @@
 import test_tabs { BoundingBox, BrowserTab, css, wait }
-import ./helpers { gathering, open_still, place_of, scrub, time_of }
+import ./art/looks { Ink }
+import ./helpers { gathering, open_still, paths_of, place_of, scrub, time_of }
+import ./scene/point { Point }
 
 with test_tabs
 
@@ -117,6 +119,30 @@ test "a moment looks the same from before it, from after it, and however long it
   expect shapes(tab) == from_before
   wait(3s)
   expect shapes(tab) == from_before
+}
+
+// The page's words, how much of each ink it has, and the course of its milk and of a trace.
+fn words_and_inks(tab: BrowserTab) -> (List<Text>, List<Int>, List<List<Point>>) {
+  classes = Ink.all.map(ink => "{ink.name}") + ["red", "rust", "milk", "inked", "traced"]
+  (
+    tab.texts(css("main, text")),
+    classes.map(class => tab.count(css(".{class}"))),
+    paths_of(tab, "runnel") + paths_of(tab, "thread"),
+  )
+}
+
+// This is the quick check. test/direction.mjs compares all of the markup, at hundreds of moments.
+test "a moment has the same words, inks and kept trace from either direction" {
+  set_time_limit(120s)
+  (seed, moment) = each((2, 340), (5, 2150), (308, 4700))
+  tab = open_still("/?seed={seed}")
+  tab.press_in("The Silvas’ pot", "enter")
+  for time in [moment - 300, moment - 1, moment] { scrub(tab, time) }
+  from_before = words_and_inks(tab)
+  scrub(tab, 5400)
+  expect words_and_inks(tab) != from_before
+  for time in [moment + 300, moment + 1, moment] { scrub(tab, time) }
+  expect words_and_inks(tab) == from_before and tab.count(css(".thread")) > 0
 }
 
 test "a moment that's played to looks the same as one that's jumped to" {
