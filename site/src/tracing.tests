@@ -1,7 +1,8 @@
 import test_tabs { BrowserTab, css, open_blank_tab }
-import ./helpers { open_still, scrub }
+import ./helpers { gap, hearth_of, open_still, paths_of, place_of, scrub }
 import ./rules/morning { Morning }
 import ./rules/story
+import ./scene/point { Point }
 
 with test_tabs
 
@@ -33,6 +34,43 @@ test "a late pot on a branch of its own is traced past the pots in between" {
   tab.hover("The Gamages’ pot")
   expect links_traced(tab) == 2
   expect tab.texts(css(".clause"))[0] == "The Weerasinghes’ milk draws a wild piglet,"
+}
+
+fn number_in(tab: BrowserTab, selector: Str, attribute: Str) -> F64 {
+  (tab.attribute(css(selector), attribute) else "").to_float() else panic("it isn't a number")
+}
+
+test "a trace's thread, numbers, veil, markers and words are all for the pots in its chain" {
+  set_time_limit(120s)
+  seed = each(1, 308)
+  (tab, day) = (open_still("/?seed={seed}"), Morning(seed))
+  hearths = List.filled_by(12, pot => hearth_of(tab, day, pot))
+  surnames = List.filled_by(12, pot => "{day.household(pot).family.surname}")
+  for last in [0, 6, 11] {
+    tab.press_in("The {surnames[last]}s’ pot", "enter")
+    (chain, threads) = (day.chain.trace(last), paths_of(tab, "thread"))
+    expect threads.size == chain.size
+    for kind in [".medal", "mask ellipse", ".traced", ".inquest li"] {
+      expect tab.count(css(kind)) == chain.size
+    }
+
+    for i, pot in chain {
+      (thread, hearth, medal) = (threads[i], hearths[pot], ".medal[data-pot='{pot}']")
+      lines = tab.texts(css(".inquest li:nth-child({i + 1}) .clause"))
+      expect gap(thread[thread.size - 1..], hearth) < 25.0 and lines[2].contains(surnames[pot])
+      if chain.get(i + 1) is some(cause) {
+        expect thread[0] == hearths[cause] and lines[0].contains(surnames[cause])
+        expect gap(thread, place_of(tab, "[data-pot='{pot}'] .bystander .person")) < 30.0
+      }
+
+      expect tab.texts(css(medal)) == ["{chain.size - i}"]
+      expect (place_of(tab, medal) - hearth).length() < 60.0
+      hole = "mask :nth-child({i + 1} of ellipse)"
+      expect (Point(number_in(tab, hole, "cx"), number_in(tab, hole, "cy")) - hearth).length()
+        < 60.0
+      expect tab.count(css(":nth-child({pot + 1} of .marker) .traced")) == 1
+    }
+  }
 }
 
 test "each step of a trace blames the family whose yard the step below ends in" (
