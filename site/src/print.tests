@@ -26,8 +26,11 @@ test "every family is drawn watching, and only one child still is when the milk 
     scrub(tab, day.chain.spills_at(pot) - 100)
     expect facing_pot(tab, family) == day.household(pot).relatives.size + 1
     expect tab.count(css("{family} .froth")) == 0
+    girl = css("{family} {the_girl}")
+    as_she_watched = tab.attribute(girl, "transform")
     scrub(tab, day.chain.spills_at(pot) - 20)
     expect facing_pot(tab, family) == (if pot == day.witness { 1 } else { 0 })
+    expect (tab.attribute(girl, "transform") == as_she_watched) == (pot == day.witness)
     expect tab.count(css("{family} [data-milk=rising]")) == 1
   }
 }
@@ -38,6 +41,23 @@ test "by eight, every pot has boiled over and everyone is laughing" {
   scrub(tab, 5400)
   expect tab.count(css("[data-milk=spilled]")) == 12
   expect tab.count(css(".gathering [data-face=laugh]")) == tab.count(css(".gathering .person"))
+}
+
+test "the froth climbs until the pot boils over, and then pours down to the ground" {
+  (tab, day) = (open_still(), Morning(1))
+  (family, spills_at) = (gathering(day, 4), day.chain.spills_at(4))
+  var top = tab.bounding_box(css("{family} .hearth > ellipse")).y
+  for cue in [-50, -30, -1] {
+    scrub(tab, spills_at + cue)
+    froth = tab.bounding_box(css("{family} .froth"))
+    expect froth.y < top and not froth.overlaps(tab.bounding_box(css("{family} .hearth .brown")))
+    top = froth.y
+  }
+
+  scrub(tab, spills_at + 14)
+  poured = tab.bounding_box(css("{family} .froth"))
+  bricks = tab.bounding_box(css("{family} .hearth .brown"))
+  expect poured.y + poured.height > bricks.y + bricks.height / 2.0
 }
 
 test "there's a pool for each pot that has boiled over, and going back dries them up" {

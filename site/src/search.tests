@@ -1,6 +1,7 @@
 import test_tabs { BrowserTab, css, wait }
-import ./helpers { gathering, open_still, place_of, scrub, time_of }
+import ./helpers { gathering, hearth_of, open_still, place_of, scrub, time_of }
 import ./rules/morning { Morning }
+import ./scene/point { Point }
 
 with test_tabs
 
@@ -65,6 +66,27 @@ test "pressing a girl stops the morning, so that her answer can be read" {
   expect time_of(tab) == stopped_at and tab.is_visible("Go to her moment")
 }
 
+fn press_on_print(tab: BrowserTab, at: Point) {
+  tab.point_at(css(".overlay"), at.x, at.y)
+  tab.pointer_down()
+  tab.pointer_up()
+}
+
+test "a press on any girl's face picks her, and one on any pot traces it" {
+  set_time_limit(120s)
+  (tab, day) = (open_still("/?seed=308"), Morning(308))
+  for pot in 0..12 {
+    family = day.household(pot).family
+    press_on_print(
+      tab,
+      place_of(tab, "{gathering(day, pot)} .person:last-child") - Point(0.0, 60.0),
+    )
+    expect notice(tab).starts_with("It’s too soon to tell about {family.girl}.")
+    press_on_print(tab, hearth_of(tab, day, pot) - Point(0.0, 35.0))
+    expect tab.texts(css(".narration h2")) == ["Why the {family.surname}s miss it"]
+  }
+}
+
 test "there are two hints, given one at a time" {
   tab = open_still()
   tab.click("Hint")
@@ -75,7 +97,7 @@ test "there are two hints, given one at a time" {
 
 // Goes by how many of the twelve hearths are drawn higher up the print than this family's.
 fn row_drawn(tab: BrowserTab, day: Morning, pot: Int) -> Text {
-  heights = List.filled_by(12, other => place_of(tab, "{gathering(day, other)} .hearth").y)
+  heights = List.filled_by(12, other => hearth_of(tab, day, other).y)
   ["top", "middle", "bottom"][heights.count(y => y < heights[pot]) / 4]
 }
 

@@ -2,7 +2,7 @@
 // wrong drawing, so these know each figure by strokes that no other has. If you redraw one of those
 // strokes, look at the print, and then change its row.
 import test_tabs { BrowserTab, css }
-import ../helpers { open_still, scrub }
+import ../helpers { gathering, open_still, scrub }
 
 with test_tabs
 
@@ -79,6 +79,30 @@ test "each animal, bystander and load is drawn as the one that the story names" 
     scrub(tab, spills_at + cues.turns)
     expect is_as_told(tab, "{mishap} .bystander", lines[1], bystanders_told_of)
     expect is_as_told(tab, "{mishap} .load", lines[2], loads_told_of)
+  }
+}
+
+test "each animal opens its eyes and fells a bystander, whose load leaves for the yard" {
+  set_time_limit(120s)
+  (tab, day) = (open_still("/?seed=2"), Morning(2))
+  for pot in 1..12 {
+    (mishap, spills_at) = ("[data-pot='{pot}']", day.chain.spills_at(pot))
+    (owner, load) = (css("{mishap} .person"), css("{mishap} .load"))
+    pupil = css("{mishap} .animal circle.black")
+
+    scrub(tab, spills_at + cues.wakes - 1)
+    standing = tab.bounding_box(owner)
+    expect tab.count(pupil) == 0 and tab.bounding_box(load).overlaps(standing)
+
+    scrub(tab, spills_at + cues.trips)
+    expect tab.count(pupil) == 1
+    expect tab.bounding_box(css("{mishap} .animal")).overlaps(tab.bounding_box(owner))
+
+    scrub(tab, spills_at)
+    (sitting, passing) = (tab.bounding_box(owner), tab.bounding_box(load))
+    family = tab.bounding_box(css(gathering(day, pot)))
+    expect sitting.height < 0.9 * standing.height and not passing.overlaps(sitting)
+    expect family.y < passing.y + passing.height / 2.0 < family.y + family.height
   }
 }
 
