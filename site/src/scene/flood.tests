@@ -5,7 +5,8 @@ fn wet_between(day: Morning, lane: Int, left: F64, right: F64, time: Int) -> Boo
 }
 
 test "an animal lies dry until the spill that's blamed for it arrives" {
-  for seed in 1..=60 {
+  set_time_limit(120s)
+  for seed in 1..=9999 {
     day = Morning(seed)
     for pot in 1..12 {
       cause = day.chain.cause(pot) else panic("only the first pot has no cause")
