@@ -61,7 +61,6 @@ fn running_order<T: Copy + Equal>(players: [T], edit rng: Rng) -> List<T> {
   var order: List<T> = players
   rng.shuffle(edit order[1..])
   prove is_permutation(order, players)
-  proof permutation_distinct(order, players, player => player)
   order
 }
 
