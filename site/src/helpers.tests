@@ -26,7 +26,9 @@ pub fn time_of(tab: BrowserTab) -> Int {
   tab.value("Time of morning").to_int() else panic("the slider has no number")
 }
 
-pub fn gathering(day: Morning, pot: Int) -> Text { "[data-family={day.household(pot).family.name}]" }
+pub fn gathering(day: Morning, pot: Int) -> Text {
+  "[data-family={day.household(pot).family.name}]"
+}
 
 // Reads "X Y".
 fn point_in(text: Str) -> Point? {
