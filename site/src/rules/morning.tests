@@ -2,6 +2,11 @@ test "the first spill draws the cat, which trips the drummer" (seed: Int) {
   expect Morning(seed).mishap(1) == Mishap { cause: 0, animal: :cat, bystander: :drummer }
 }
 
+test "the spill that the drum causes starts something else" {
+  day = Morning(each(33, 84, 103))
+  expect List.filled_by(12, pot => day.mishap(pot)?.cause).has(1)
+}
+
 test "nobody is cast twice" (seed: Int) {
   day = Morning(seed)
   for family in Family.all {
