@@ -88,6 +88,10 @@ pub proof fn the_cat_and_the_drummer_open_the_show(day: Morning) {
   claim day.mishap(1) == Mishap { cause: 0, animal: :cat, bystander: :drummer }
 }
 
+pub proof fn the_drums_spill_starts_something_else(day: Morning) {
+  claim any pot: Pot { day.mishap(pot) is some(mishap) and mishap.cause == 1 }
+}
+
 pub proof fn nobody_is_cast_twice(day: Morning, earlier: Pot, later: Pot) {
   require earlier < later
   claim day.household(earlier).family != day.household(later).family
