@@ -6,6 +6,9 @@ const first_spill = 330
 const spill_gap = 400
 const most_delay = 40
 
+// The morning opens with this many pots, each of which is set off by the one before.
+const opening_run = 3
+
 // Pots are numbered in the order in which they boil over.
 pub type Pot = Int where 0 <= it < plots.count
 
@@ -17,6 +20,7 @@ pub data Link { plot: Plot, cause: Pot?, delay: Delay = 0 }
 
 pub type Chain { links: List<Link> }
   claim @links.size == plots.count and is_sound(@links)
+  claim every pot in 1..opening_run { @links[pot].cause == pot - 1 }
 
 // No plot has two pots, and every pot but the first is set off by an earlier one next door.
 spec fn is_sound(links: [Link]) -> Bool {
@@ -34,6 +38,7 @@ pub fn Chain.new(edit rng: Rng) -> Chain {
   var links: List<Link> = [Link { plot: rng.below(plots.count), cause: none }]
   while links.size < plots.count {
     invariant links.size <= plots.count and is_sound(links)
+    invariant every pot in 1..min(links.size, opening_run) { links[pot].cause == pot - 1 }
 
     next = pick_next(links, edit rng)
     links.push(Link { ..next, delay: rng.below(most_delay + 1) })
@@ -42,15 +47,18 @@ pub fn Chain.new(edit rng: Rng) -> Chain {
   Chain { links }
 }
 
-// Trouble usually goes on from the latest spill, which makes long chains. Now and then, and at a
-// dead end, an older spill starts a branch.
+// Trouble usually goes on from the latest spill, which makes long chains. Once the opening is over,
+// an older spill starts a branch now and then, and at a dead end.
 fn pick_next(links: [Link], edit rng: Rng) -> Link {
   require 0 < links.size < plots.count
   claim can_follow(links, result)
+  claim if links.size < opening_run { result.cause == links.size - 1 }
 
+  proof the_opening_has_no_dead_end(links)
   all = openings(links)
   onward = all.filter(link => link.cause == links.size - 1)
-  choices = if onward.is_empty() or rng.chance(0.15) { all } else { onward }
+  may_branch = onward.is_empty() or (rng.chance(0.15) and links.size >= opening_run)
+  choices = if may_branch { all } else { onward }
   choices[rng.below(choices.size)]
 }
 
@@ -59,12 +67,18 @@ fn openings(links: [Link]) -> List<Link> {
   require 0 < links.size < plots.count
   claim every link in result { can_follow(links, link) }
   claim result.size > 0
+  claim if any plot in 0..plots.count { leads_on(links, plot) } { goes_on(links, result) }
 
   proof trouble_can_always_spread(links)
   var found = List<Link>()
   for plot in 0..plots.count {
+    invariant if any seen in 0..plot { leads_on(links, seen) } { goes_on(links, found) }
+
     if links.any(link => link.plot == plot) { continue }
     for cause, link in links {
+      invariant if any seen in 0..plot { leads_on(links, seen) } { goes_on(links, found) }
+      invariant if cause == links.size and leads_on(links, plot) { goes_on(links, found) }
+
       if are_neighbors(link.plot, plot) { found.push(Link { plot, cause }) }
     }
   }
@@ -78,6 +92,23 @@ spec fn has_gone(links: [Link], plot: Int) -> Bool {
 
 spec fn is_open(links: [Link], plot: Plot) -> Bool {
   not has_gone(links, plot) and any link in links { are_neighbors(link.plot, plot) }
+}
+
+// Whether the latest spill could go on to this plot.
+spec fn leads_on(links: [Link], plot: Plot) -> Bool {
+  not has_gone(links, plot) and are_neighbors(links[links.size - 1].plot, plot)
+}
+
+spec fn goes_on(links: [Link], choices: [Link]) -> Bool {
+  any link in choices { link.cause == links.size - 1 }
+}
+
+// Even a corner plot has two neighbors, one beside it and one across a lane.
+proof fn the_opening_has_no_dead_end(links: [Link]) {
+  require links.size > 0
+  claim if links.size < opening_run {
+    any plot in 0..plots.count { leads_on(links, plot) }
+  }
 }
 
 // The village is all of a piece, so until every pot has gone, one that has is beside one that
