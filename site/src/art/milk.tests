@@ -45,6 +45,22 @@ test "as each animal wakes, milk runs from the pot that's blamed to the spot whe
   }
 }
 
+test "an animal isn't drawn asleep in milk that has run to another" {
+  (seed, pot) = each((4, 4), (34, 11))
+  (tab, day) = (open_still("/?seed={seed}"), Morning(seed))
+  scrub(tab, day.chain.spills_at(pot) + cues.wakes - 1)
+  print = tab.bounding_box(css(".print"))
+  parts = tab.bounding_boxes(css("[data-pot='{pot}'] .animal[data-state=asleep] path"))
+  for shape in paths_of(tab, "runnel") + paths_of(tab, "stream") {
+    for point in shape {
+      at = Point(print.x, print.y) + point * (print.width / layout.width)
+      expect not parts.any(part => {
+        part.x < at.x < part.x + part.width and part.y < at.y < part.y + part.height
+      })
+    }
+  }
+}
+
 test "milk runs from every pot that has gone, and from no other" {
   set_time_limit(120s)
   (tab, day) = (open_still("/?seed=5"), Morning(5))
