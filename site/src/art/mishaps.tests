@@ -2,7 +2,7 @@
 // wrong drawing, so these know each figure by strokes that no other has. If you redraw one of those
 // strokes, look at the print, and then change its row.
 import test_tabs { BrowserTab, css }
-import ../helpers { gathering, open_still, scrub }
+import ../helpers { gathering, open_still, place_of, scrub }
 
 with test_tabs
 
@@ -103,6 +103,19 @@ test "each animal opens its eyes and fells a bystander, whose load leaves for th
     family = tab.bounding_box(css(gathering(day, pot)))
     expect sitting.height < 0.9 * standing.height and not passing.overlaps(sitting)
     expect family.y < passing.y + passing.height / 2.0 < family.y + family.height
+  }
+}
+
+// scene/flood.tests keeps the milk out of this much room.
+test "no sleeping animal is drawn longer or taller than the room that's allowed for it" {
+  tab = open_still()
+  print = tab.bounding_box(css(".print"))
+  scale = layout.width / print.width
+  for pot in 1..12 {
+    animal = "[data-pot='{pot}'] .animal[data-state=asleep]"
+    (bed, box) = (place_of(tab, animal), tab.bounding_box(css(animal)))
+    (left, top) = ((box.x - print.x) * scale, (box.y - print.y) * scale)
+    expect bed.x - 64.0 < left and left + box.width * scale < bed.x + 64.0 and bed.y - 56.0 < top
   }
 }
 
