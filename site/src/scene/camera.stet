@@ -97,6 +97,7 @@ fn astrologers_way(yard: Yard) -> Area { Area(yard.at(-260.0, -200.0), yard.at(-
 // An animal from its bed to the milk, and a bystander whose load is tossed overhead.
 fn upset(crossing: Crossing) -> Area {
   Area(crossing.upset() - Point(165.0, 180.0), crossing.upset() + Point(165.0, 50.0))
+    .joined(Area(crossing.bed(), crossing.bed() + Point(0.0, 28.0)))
 }
 
 // The bystander sits, and the animal laps.

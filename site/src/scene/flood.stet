@@ -72,7 +72,7 @@ const longest_reach = 760.0
 
 // A stream waits this far from a lure that has yet to arrive, so that an animal is only ever woken
 // by the spill that the story blames.
-const clearance = 215.0
+const clearance = 235.0
 
 pub fn stream(runnel: Runnel, all: [Runnel], time: Time) -> Stream? {
   if time < runnel.arrives { return none }

@@ -44,22 +44,43 @@ pub fn yard(day: Morning, pot: Pot) -> Yard {
   Yard { middle: front - Point(0.0, yard_depth), facing: facing(day, pot) }
 }
 
-// A family has its back to trouble that comes from the side.
+// A family has its back to trouble that comes from the side. When it comes from above, the animal
+// sleeps on the side that their backs are to, so they face any other milk in that lane.
 fn facing(day: Morning, pot: Pot) -> F64 {
   plot = day.chain.plot(pot)
   from = day.chain.plot(day.chain.cause(pot) else pot)
   step = plots.column(plot) - plots.column(from)
   if step != 0 { return F64(step) }
+  if wet_sides(day, pot) is [side] { return side }
   if day.chain.spills_at(pot) % 2 == 0 { 1.0 } else { -1.0 }
 }
 
+// If a pot is set off from the yard above, these are the ways in which that yard's milk also runs
+// along the lane between them, to its other neighbors.
+fn wet_sides(day: Morning, pot: Pot) -> List<F64> {
+  cause = day.chain.cause(pot) else return []
+  from = day.chain.plot(cause)
+  if day.chain.plot(pot) != from + plots.columns { return [] }
+  var sides = List<F64>()
+  for other in 0..plots.count {
+    step = plots.column(day.chain.plot(other)) - plots.column(from)
+    if day.chain.cause(other) == cause and step != 0 { sides.push(F64(step)) }
+  }
+
+  sides
+}
+
 // The stretch of lane where a bystander is upset. `onward` is the way that the load flies, which
-// is also the side that the animal comes from.
-pub data Crossing { lane: Int, x: F64, onward: F64 }
+// is also the side that the animal comes from. An animal that would have milk running past it on
+// either side sleeps on the verge.
+pub data Crossing { lane: Int, x: F64, onward: F64, is_on_verge: Bool }
 
 pub fn Crossing.at(self, along: F64) -> Point { on_lane(@lane, @x + along * @onward) }
 
-pub fn Crossing.bed(self) -> Point { @at(78.0) + Point(0.0, 20.0) }
+pub fn Crossing.bed(self) -> Point {
+  @at(78.0) + Point(0.0, if @is_on_verge { 64.0 } else { 20.0 })
+}
+
 pub fn Crossing.upset(self) -> Point { @at(0.0) + Point(0.0, 10.0) }
 pub fn Crossing.puddle(self) -> Point { @at(-84.0) }
 
@@ -70,5 +91,6 @@ pub fn crossing(day: Morning, cause: Pot, pot: Pot) -> Crossing {
     lane: min(plots.row(from), plots.row(to)),
     x: (column_x(plots.column(from)) + column_x(plots.column(to))) / 2.0,
     onward: if is_beside { facing(day, pot) } else { -facing(day, pot) },
+    is_on_verge: wet_sides(day, pot).size == 2,
   }
 }
