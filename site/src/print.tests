@@ -1,6 +1,6 @@
 import test_tabs { BoundingBox, BrowserTab, css, wait }
 import ./art/looks { Ink }
-import ./helpers { gathering, open_still, paths_of, place_of, scrub, time_of }
+import ./helpers { gathering, hearth_of, open_still, paths_of, place_of, scrub, time_of }
 import ./scene/point { Point }
 
 with test_tabs
@@ -120,6 +120,14 @@ test "the astrologer starts, hurries over, and speaks from behind the first fami
   expect tab.texts(css(".speech")) == ["… Ah."]
   scrub(tab, 500)
   expect tab.count(css(".speech")) == 0 and tab.count(css("{astrologer} [data-face=laugh]")) == 1
+}
+
+test "the astrologer, who comes from next door, starts between two families" {
+  (tab, day) = (open_still(), Morning(1))
+  start = x_of(tab, ".commotion[data-pot='0'] > .person")
+  hearths = List.filled_by(12, pot => hearth_of(tab, day, pot).x)
+  expect tab.is_visible("who hurries over from next door")
+  expect hearths.any(x => x < start) and hearths.any(x => x > start)
 }
 
 // The place and size of every shape on the print, in the order in which they're drawn.
