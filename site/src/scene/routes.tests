@@ -27,6 +27,15 @@ test "a load goes from its owner to behind the family, with no jumps" (seed: Int
   }
 }
 
+test "the astrologer sets out from between the first yard and one beside it" (seed: Int) {
+  day = Morning(seed)
+  yards = List.filled_by(12, pot => layout.yard(day, pot))
+  start = astrologer(yards[0], cues.wakes)
+  expect yards[1..].any(
+    other => (yards[0].middle.toward(other.middle, 0.5) - start).length() < 80.0
+  )
+}
+
 test "no two mishaps share a stretch of lane" (seed: Int) {
   day = Morning(seed)
   var spots = List<Point>()
