@@ -48,8 +48,10 @@ pub fn yard(day: Morning, pot: Pot) -> Yard {
 // sleeps on the side that their backs are to, so they face any other milk in that lane.
 fn facing(day: Morning, pot: Pot) -> F64 {
   plot = day.chain.plot(pot)
-  from = day.chain.plot(day.chain.cause(pot) else pot)
-  step = plots.column(plot) - plots.column(from)
+
+  // The astrologer comes from next door, which is on the left if there's a yard there.
+  cause = day.chain.cause(pot) else return if plots.column(plot) == 0 { -1.0 } else { 1.0 }
+  step = plots.column(plot) - plots.column(day.chain.plot(cause))
   if step != 0 { return F64(step) }
   if wet_sides(day, pot) is [side] { return side }
   if day.chain.spills_at(pot) % 2 == 0 { 1.0 } else { -1.0 }

@@ -43,7 +43,7 @@ pub fn load(crossing: Crossing, yard: Yard, cue: Cue) -> Point {
   start.curving(bend, gate, share)
 }
 
-// He starts just near enough to be wholly on the print, even beside a yard at its edge.
+// He starts where this yard meets the next.
 pub fn astrologer(yard: Yard, cue: Cue) -> Point {
   yard.at(-212.0, -50.0).toward(yard.at(-182.0, 52.0), progress(cue, cues.trips, cues.turns))
 }
