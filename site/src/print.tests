@@ -130,6 +130,14 @@ test "the astrologer, who comes from next door, starts between two families" {
   expect hearths.any(x => x < start) and hearths.any(x => x > start)
 }
 
+const steam = ".hearth > .in-sky"
+
+test "the steam that alerts the astrologer is the first on the print" {
+  (tab, day) = (open_still(), Morning(1))
+  tab.click("The first steam of the year alerts the astrologer,")
+  expect tab.count(css("{gathering(day, 0)} {steam}")) == tab.count(css(steam)) > 0
+}
+
 // The place and size of every shape on the print, in the order in which they're drawn.
 fn shapes(tab: BrowserTab) -> List<BoundingBox> {
   tab.bounding_boxes(css(".print :is(path, circle, ellipse, text)"))
