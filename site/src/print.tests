@@ -1,6 +1,7 @@
 import test_tabs { BoundingBox, BrowserTab, css, wait }
 import ./art/looks { Ink }
 import ./helpers { gathering, hearth_of, open_still, paths_of, place_of, scrub, time_of }
+import ./rules/cues
 import ./scene/point { Point }
 
 with test_tabs
@@ -136,6 +137,25 @@ test "the steam that alerts the astrologer is the first on the print" {
   (tab, day) = (open_still(), Morning(1))
   tab.click("The first steam of the year alerts the astrologer,")
   expect tab.count(css("{gathering(day, 0)} {steam}")) == tab.count(css(steam)) > 0
+}
+
+// The pots that are drawn steaming.
+fn steaming(tab: BrowserTab, day: Morning) -> List<Int> {
+  List.filled_by(12, pot => pot).filter(pot => tab.count(css("{gathering(day, pot)} {steam}")) > 0)
+}
+
+test "no pot steams at dawn, one does for 30 seconds before he starts, and then they all do" {
+  set_time_limit(120s)
+  seed = each(2, 3, 308)
+  (tab, day) = (open_still("/?seed={seed}"), Morning(seed))
+  expect steaming(tab, day) == []
+  for cue in cues.wakes - 30..cues.trips by 19 {
+    scrub(tab, day.chain.spills_at(0) + cue)
+    expect steaming(tab, day) == [0]
+  }
+
+  scrub(tab, day.chain.spills_at(0))
+  expect steaming(tab, day).size == 12
 }
 
 // The place and size of every shape on the print, in the order in which they're drawn.
