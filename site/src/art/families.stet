@@ -23,7 +23,9 @@ pub view Gathering(day: Morning, pot: Pot, yard: Yard, time: Time, has_halo: Boo
   cue = day.cue(pot, time)
 
   <g class="gathering" data-family={@family}>
-    <g class="hearth" transform={placed(yard.hearth(), size: 1.1)}><Hearth cue={cue}/></g>
+    <g class="hearth" transform={placed(yard.hearth(), size: 1.1)}>
+      <Hearth cue={cue} seconds_steaming={day.seconds_steaming(pot, time)}/>
+    </g>
     for i, (member, at) in @members key i {
       if member == :girl and has_halo { <Halo at={at + Point(3.0 * yard.facing, -60.0)}/> }
       <Person

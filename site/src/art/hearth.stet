@@ -6,8 +6,8 @@ import ../scene/timing { arc, cycle, progress, slowing, smooth, sway }
 
 const rim = -52.0
 
-pub view Hearth(cue: Cue) {
-  <Steam cue={cue}/>
+pub view Hearth(cue: Cue, seconds_steaming: Int) {
+  <Steam cue={cue} seconds_steaming={seconds_steaming}/>
   <path class="brown" d="M-27 3-25-14h14L-10 3ZM10 3 11-14H25L27 3ZM-9 8 0-3 9 8 5 9 0 3-5 9Z"/>
   <path class="orange bold" d="M-14-45C-36-32-27-11 0-11S36-32 14-45l5-7h-38Z"/>
   <path class="black unlined" d="M-25-25Q0-13 25-25Q20-11 0-11T-25-25Z"/>
@@ -23,9 +23,13 @@ pub view Hearth(cue: Cue) {
   if cues.milk(cue) != :warming { <Froth cue={min(cue, cues.cheers)}/> }
 }
 
-view Steam(cue: Cue) {
+const wisp_life = 160
+
+view Steam(cue: Cue, seconds_steaming: Int) {
   for wisp in 0..2 {
-    age = cycle(cue + 80 * wisp, 160)
+    // No wisp is older than the steam itself, so the first ones grow from nothing too.
+    age = cycle(cue + 80 * wisp, wisp_life)
+    if age * F64(wisp_life) > F64(seconds_steaming) { continue }
     <path
       class="line in-sky bold"
       transform={placed(

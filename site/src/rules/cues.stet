@@ -3,6 +3,9 @@
 
 pub type Cue = Int
 
+// The first pot begins to steam, which the astrologer is about to notice.
+pub const steams = -320
+
 // Somebody else's milk reaches a sleeping animal, which dashes for it through a bystander.
 pub const wakes = -290
 pub const dashes = -255

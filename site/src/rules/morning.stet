@@ -91,6 +91,12 @@ pub fn Morning.mishap(self, pot: Pot) -> Mishap? {
 
 pub fn Morning.cue(self, pot: Pot, time: Time) -> Cue { time - @chain.spills_at(pot) }
 
+// This is negative until the pot steams. The others wait until the astrologer has set out, so that
+// it's plain which one he saw.
+pub fn Morning.seconds_steaming(self, pot: Pot, time: Time) -> Int {
+  @cue(0, time) - (if pot == 0 { cues.steams } else { cues.trips })
+}
+
 pub fn Morning.mood(self, pot: Pot, member: Member, time: Time) -> Mood {
   cue = @cue(pot, time)
   if member == :girl and pot == @witness { cues.witness(cue) } else { cues.family(cue) }

@@ -45,6 +45,14 @@ pub proof fn the_astrologer_causes_the_first_mishap(day: Morning, member: Member
   }
 }
 
+// The astrologer has a cause of his own, which is there to be seen before he starts.
+pub proof fn the_first_steam_alerts_the_astrologer(day: Morning, pot: Pot, time: Time) {
+  spec astrologer = cues.astrologer(day.cue(0, time))
+  claim day.seconds_steaming(pot, 0) < 0
+  claim if astrologer != :reading { day.seconds_steaming(0, time) >= 30 }
+  claim if astrologer is :reading | :startled and pot > 0 { day.seconds_steaming(pot, time) < 0 }
+}
+
 // Each line follows one effect back to its cause, from the turned heads to a neighbor's spill.
 pub proof fn a_spill_causes_every_other_mishap(day: Morning, pot: Pot, member: Member, time: Time) {
   require pot > 0
