@@ -214,6 +214,16 @@ test "a stop brings back a close-up that has been scrolled off the screen" {
   expect becomes_true(2s, () => is_within(picture(tab), window(844, 390)))
 }
 
+test "going to a girl's moment brings her back onto the screen" {
+  tab = open_following(1, 844, 390)
+  scrub(tab, 2600)
+  tab.click("Kumari Gamage")
+  tab.hover("Another morning")
+  tab.click("Go to her moment")
+  expect time_of(tab) == 2727
+  expect becomes_true(2s, () => is_within(picture(tab), window(844, 390)))
+}
+
 test "a stop doesn't scroll the page unless following is on" {
   tab = open_following(1, 844, 390)
   tab.click("Follow closely")
