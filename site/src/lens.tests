@@ -224,6 +224,30 @@ test "going to a girl's moment brings her back onto the screen" {
   expect becomes_true(2s, () => is_within(picture(tab), window(844, 390)))
 }
 
+// This goes by the buttons that it finds, so it covers one that's added later.
+test "whichever button in the words moves the morning, the close-up is then on the screen" {
+  set_time_limit(180s)
+  ((width, height), is_tracing) = each(((320, 568), false), ((568, 320), true))
+  tab = open_following(1, width, height)
+  if is_tracing { tab.press_in("The Weerasinghes’ pot", "enter") }
+  scrub(tab, 2600)
+  tab.press_in("Kumari Gamage", "enter")
+
+  var jumps = 0
+  for label in tab.texts(css("aside button")) {
+    if label.is_empty() { continue }
+    scrub(tab, 2600)
+    tab.press_in("Kumari Gamage", "enter")
+    tab.hover("Another morning")
+    tab.click(label)
+    if time_of(tab) == 2600 { continue }
+    jumps += 1
+    expect becomes_true(2s, () => is_within(picture(tab), window(width, height)))
+  }
+
+  expect jumps >= 5
+}
+
 test "a stop doesn't scroll the page unless following is on" {
   tab = open_following(1, 844, 390)
   tab.click("Follow closely")
