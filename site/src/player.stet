@@ -22,7 +22,7 @@ pub fn seek(seconds: Int) {
   @time = clock.nearest(seconds)
 }
 
-// Goes to a moment that the story tells of.
+// Jumps to a moment that there's something to see at. Only the froth itself should call `seek`.
 pub fn stop_at(seconds: Int) {
   seek(seconds)
   @stops_made += 1

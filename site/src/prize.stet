@@ -43,14 +43,13 @@ pub view Notice() {
 
 view Answer(guess: Guess) {
   girl = player.day.household(guess.pot).family.girl
+  her_moment = player.day.chain.spills_at(guess.pot) + brimming
 
   if guess.verdict == :looked_away {
     "It isn’t {girl}, who has turned round with all the rest."
   } else {
     "It’s too {if guess.verdict == :too_soon { "soon" } else { "late" }} to tell about {girl}. "
-    <button class="plain" on.click={player.seek(player.day.chain.spills_at(guess.pot) + brimming)}>
-      "Go to her moment"
-    </button>
+    <button class="plain" on.click={player.stop_at(her_moment)}>"Go to her moment"</button>
   }
 }
 
