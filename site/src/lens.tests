@@ -205,6 +205,13 @@ test "a phone on its side opens with a wide picture, and with the timeline on th
   expect tab.bounding_box(css("body")).y == 0.0 and not tab.overflows_horizontally(css("html"))
 }
 
+test "her print is on the screen when she's found on a phone on its side" {
+  tab = open_following(1, 844, 390)
+  scrub(tab, 2700)
+  tab.click("Kumari Gamage")
+  expect is_within(tab.bounding_box(css(".prize svg")), tab.bounding_box(css(".prize")))
+}
+
 test "a stop brings back a close-up that has been scrolled off the screen" {
   tab = open_following(1, 844, 390)
   scrub(tab, 2700)
