@@ -205,11 +205,19 @@ test "a phone on its side opens with a wide picture, and with the timeline on th
   expect tab.bounding_box(css("body")).y == 0.0 and not tab.overflows_horizontally(css("html"))
 }
 
-test "her print is on the screen when she's found on a phone on its side" {
-  tab = open_following(1, 844, 390)
+test "on every screen, the prize opens with her print, its words and its buttons all in sight" {
+  set_time_limit(180s)
+
+  // The last is a phone on its side with the browser's bars showing.
+  sizes = screens + [(667, 280)]
+  (width, height) = sizes[each(0..sizes.size)]
+  tab = open_following(1, width, height)
   scrub(tab, 2700)
   tab.click("Kumari Gamage")
-  expect is_within(tab.bounding_box(css(".prize svg")), tab.bounding_box(css(".prize")))
+  prize = tab.bounding_box(css(".prize"))
+  expect is_within(prize, window(width, height))
+  expect tab.bounding_boxes(css(".prize :is(svg, h2, p, button)")).all(box => is_within(box, prize))
+  expect tab.bounding_box(css(".prize svg")).width > 200.0
 }
 
 test "a stop brings back a close-up that has been scrolled off the screen" {
