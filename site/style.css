@@ -342,4 +342,21 @@ dialog.prize {
     padding: 0.4rem 0;
     white-space: normal;
   }
+
+  /* Her print stands beside its words, or the dialog would open scrolled past it. */
+  dialog.prize {
+    display: grid;
+    grid-template:
+      "print title" auto
+      "print words" 1fr
+      "buttons buttons" auto / minmax(0, 4fr) minmax(0, 5fr);
+    column-gap: 1rem;
+    width: min(42rem, 94vw, 190dvh);
+    padding: 0.75rem;
+  }
+
+  .prize svg { grid-area: print; align-self: center }
+  .prize h2 { margin: 0; font-size: 1.5rem }
+  .prize p { font-size: 0.95rem }
+  .prize footer { grid-area: buttons; margin-top: 0.5rem }
 }
