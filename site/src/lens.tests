@@ -96,6 +96,15 @@ test "zooming back out by hand doesn't start following again" {
   expect tab.attribute("Follow closely", "aria-pressed") == "false"
 }
 
+test "zooming in and straight back out doesn't start following again" {
+  tab = open_following(1, 1280, 800, is_touch: false)
+  scrub(tab, 5400)
+  tab.click("Zoom in")
+  tab.click("Show all")
+  scrub(tab, 330)
+  expect is_in_frame(tab, "weerasinghe") and is_in_frame(tab, "fernando")
+}
+
 test "no button covers a mishap in the bottom lane, on a phone on its side" {
   tab = open_following(308, 844, 390)
   scrub(tab, 3090)
