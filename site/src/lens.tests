@@ -105,6 +105,21 @@ test "zooming in and straight back out doesn't start following again" {
   expect is_in_frame(tab, "weerasinghe") and is_in_frame(tab, "fernando")
 }
 
+test "once the picture has been moved by hand, no other move starts following again" {
+  set_time_limit(120s)
+  tab = open_following(1, 1280, 800, is_touch: false)
+  scrub(tab, each(1500, 5400))
+  for keys in [["+", "-"], ["+", "0"], ["+", "+", "-", "-"], ["+", "up", "down", "-"]] {
+    for key in keys {
+      tab.press_in("The village", key)
+      expect tab.attribute("Follow closely", "aria-pressed") == "false"
+    }
+
+    tab.click("Follow closely")
+    expect tab.attribute("Follow closely", "aria-pressed") == "true"
+  }
+}
+
 test "no button covers a mishap in the bottom lane, on a phone on its side" {
   tab = open_following(308, 844, 390)
   scrub(tab, 3090)
