@@ -38,7 +38,14 @@ fn show_all() {
 task keep_up {
   restart on player.time, player.seed, @frame_shape
 
-  if @is_following { follow() } else { @followed = none }
+  if @is_following { follow() }
+}
+
+// Otherwise a zoom by hand that came back to the same place would start following again.
+task let_go {
+  run while not @is_following
+
+  @followed = none
 }
 
 // On a small screen, reaching a line of the story can scroll the picture out of sight.
