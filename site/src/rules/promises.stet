@@ -17,6 +17,14 @@ pub proof fn every_pot_overflows_and_everyone_celebrates(day: Morning, pot: Pot,
   claim day.mood(pot, member, clock.end) == :celebrating
 }
 
+// Nobody is left out of the joke for long, and that goes for the one who fell too.
+pub proof fn everyone_soon_cheers(day: Morning, pot: Pot, member: Member, time: Time) {
+  spec cue = day.cue(pot, time)
+  claim if cue >= 3 * 60 {
+    day.mood(pot, member, time) == :celebrating and cues.bystander(cue) == :cheering
+  }
+}
+
 pub proof fn nobody_celebrates_too_soon(day: Morning, pot: Pot, member: Member, time: Time) {
   claim if day.mood(pot, member, time) == :celebrating {
     cues.milk(day.cue(pot, time)) is :spilling | :spilled
@@ -29,6 +37,14 @@ pub proof fn only_one_child_sees_milk_rise(day: Morning, pot: Pot, member: Membe
   spec mood = day.mood(pot, member, time)
   claim if milk is :rising | :spilling and not is_witness { mood == :distracted }
   claim if milk == :rising and is_witness { mood == :watching }
+  claim if is_witness { mood is :watching | :celebrating }
+}
+
+// A rise that took no time would keep every promise about what happens during it.
+pub proof fn each_rise_lasts_a_minute(day: Morning, pot: Pot, time: Time) {
+  spec spills_at = day.chain.spills_at(pot)
+  claim 60 <= spills_at <= clock.end
+  claim if spills_at - 60 <= time < spills_at { cues.milk(day.cue(pot, time)) == :rising }
 }
 
 // The first family turns because the astrologer has spoken, and no spill can be blamed for that.
