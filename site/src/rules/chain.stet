@@ -72,12 +72,9 @@ fn openings(links: [Link]) -> List<Link> {
   proof trouble_can_always_spread(links)
   var found = List<Link>()
   for plot in 0..plots.count {
-    invariant if any seen in 0..plot { leads_on(links, seen) } { goes_on(links, found) }
-
     if links.any(link => link.plot == plot) { continue }
     for cause, link in links {
       invariant if any seen in 0..plot { leads_on(links, seen) } { goes_on(links, found) }
-      invariant if cause == links.size and leads_on(links, plot) { goes_on(links, found) }
 
       if are_neighbors(link.plot, plot) { found.push(Link { plot, cause }) }
     }
