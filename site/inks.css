@@ -18,6 +18,7 @@
   --tan: #d0925a;
   --brown: #6d442c;
   --gray: #858a96;
+  --turquoise: #56c7b4;
 }
 
 /* Every shape has a line from the black key block, unless it says otherwise. */
@@ -70,6 +71,8 @@
 
 .speech { fill: var(--black); stroke: none; font: italic bold 18px var(--font-sans); text-anchor: middle }
 .wake { stroke: var(--yellow); stroke-width: 4; stroke-dasharray: 9 11 }
+
+.mark { fill: var(--turquoise); fill-rule: evenodd; stroke-width: 4 }
 
 .thread { stroke: var(--yellow); stroke-width: 7 }
 .thread-edge { stroke-width: 12 }

@@ -34,6 +34,9 @@ pub fn animal(cue: Cue) -> AnimalState {
   if cue < laps { :dashing } else { :lapping }
 }
 
+// A mark leads the eye to the animal that's about to cause trouble.
+pub fn is_marked(cue: Cue) -> Bool { wakes <= cue < trips }
+
 pub fn bystander(cue: Cue) -> BystanderState {
   if cue < trips { return :strolling }
   if cue < cheers { :fallen } else { :cheering }
