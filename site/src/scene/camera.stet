@@ -7,6 +7,7 @@ import ../rules/plots
 import ./area { Area }
 import ./layout { Crossing, Yard }
 import ./point { Point }
+import ./routes
 import ./timing { progress, smooth }
 
 // A close-up shows about this many square units of the print, which is a yard and its surroundings.
@@ -94,10 +95,12 @@ fn home(yard: Yard) -> Area { Area(yard.at(-245.0, -160.0), yard.at(215.0, 100.0
 
 fn astrologers_way(yard: Yard) -> Area { Area(yard.at(-260.0, -200.0), yard.at(-140.0, 70.0)) }
 
-// An animal from its bed to the milk, and a bystander whose load is tossed overhead.
+// An animal from its bed, where it's marked, to the milk, and a bystander whose load is tossed
+// overhead.
 fn upset(crossing: Crossing) -> Area {
+  (mark, room) = (routes.mark(crossing, cues.wakes), Point(1.0, 1.0) * (routes.mark_radius + 6.0))
   Area(crossing.upset() - Point(165.0, 180.0), crossing.upset() + Point(165.0, 50.0))
-    .joined(Area(crossing.bed(), crossing.bed() + Point(0.0, 28.0)))
+    .joined(Area(mark - room, mark + room))
 }
 
 // The bystander sits, and the animal laps.
