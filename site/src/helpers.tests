@@ -1,4 +1,4 @@
-import test_tabs { BrowserTab, css, open_blank_tab, open_tab }
+import test_tabs { BoundingBox, BrowserTab, css, open_blank_tab, open_tab }
 import ./rules/morning { Morning }
 import ./scene/point { Point }
 
@@ -24,6 +24,23 @@ pub fn scrub(tab: BrowserTab, time: Int) { tab.type("Time of morning", "{time}")
 
 pub fn time_of(tab: BrowserTab) -> Int {
   tab.value("Time of morning").to_int() else panic("the slider has no number")
+}
+
+pub fn picture(tab: BrowserTab) -> BoundingBox { tab.bounding_box(css(".zoomable-frame")) }
+
+pub fn window(width: Int, height: Int) -> BoundingBox {
+  BoundingBox { x: 0.0, y: 0.0, width: F64(width), height: F64(height) }
+}
+
+pub fn is_within(inner: BoundingBox, outer: BoundingBox) -> Bool {
+  outer.x <= inner.x <= outer.x + outer.width - inner.width
+    and outer.y <= inner.y <= outer.y + outer.height - inner.height
+}
+
+// Where the print lies in its frame, and how large, however far the page has scrolled.
+pub fn framing(tab: BrowserTab) -> List<F64> {
+  (print, frame) = (tab.bounding_box(css(".layers")), picture(tab))
+  [print.x - frame.x, print.y - frame.y, print.width].map(pixels => pixels.round_to(1))
 }
 
 pub fn gathering(day: Morning, pot: Int) -> Text {

@@ -1,5 +1,5 @@
 import test_tabs { BoundingBox, BrowserTab, becomes_true, css, wait }
-import ./helpers { open_following, open_still, scrub, time_of }
+import ./helpers { framing, is_within, open_following, open_still, picture, scrub, time_of, window }
 import ./rules/cues
 import ./rules/morning { Morning }
 
@@ -14,18 +14,7 @@ fn is_in_frame(tab: BrowserTab, family: Str) -> Bool {
   tab.bounding_box(css("[data-family={family}] .hearth")).overlaps(picture(tab))
 }
 
-fn picture(tab: BrowserTab) -> BoundingBox { tab.bounding_box(css(".zoomable-frame")) }
-
 fn buttons(tab: BrowserTab) -> List<BoundingBox> { tab.bounding_boxes(css("button")) }
-
-fn window(width: Int, height: Int) -> BoundingBox {
-  BoundingBox { x: 0.0, y: 0.0, width: F64(width), height: F64(height) }
-}
-
-fn is_within(inner: BoundingBox, outer: BoundingBox) -> Bool {
-  outer.x <= inner.x <= outer.x + outer.width - inner.width
-    and outer.y <= inner.y <= outer.y + outer.height - inner.height
-}
 
 // Whether all that matches is wholly in the picture, and clear of the buttons.
 fn shows(tab: BrowserTab, selector: Str) -> Bool {
@@ -39,12 +28,6 @@ fn shows(tab: BrowserTab, selector: Str) -> Bool {
 fn shows_newest_stream(tab: BrowserTab) -> Bool {
   newest = tab.bounding_boxes(css(".stream")).min_by(box => box.width) else return false
   is_within(newest, picture(tab))
-}
-
-// Where the print lies in its frame, and how large, however far the page has scrolled.
-fn framing(tab: BrowserTab) -> List<F64> {
-  (print, frame) = (tab.bounding_box(css(".layers")), picture(tab))
-  [print.x - frame.x, print.y - frame.y, print.width].map(pixels => pixels.round_to(1))
 }
 
 test "following keeps the pot that's going in the frame, and a second press shows everything" {
