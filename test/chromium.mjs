@@ -1,5 +1,5 @@
 // Opens the built site in Chromium, for the scripts beside this file. They check what a page test
-// can't ask about: the colors on the screen, and the whole of the markup at once.
+// can't ask about: the colors on the screen, the whole of the markup at once, and a moving picture.
 import { spawn } from "node:child_process";
 import { once } from "node:events";
 import { mkdtemp, readFile, rm } from "node:fs/promises";
@@ -141,7 +141,13 @@ export async function withTab(steps) {
       }, data);
     }
 
-    await steps({ run, open, photograph });
+    // This is a real key, unlike an event that's made in the page, so it moves the focus.
+    async function pressTab() {
+      const key = { key: "Tab", code: "Tab", windowsVirtualKeyCode: 9 };
+      for (const type of ["keyDown", "keyUp"]) await send("Input.dispatchKeyEvent", { type, ...key });
+    }
+
+    await steps({ run, open, photograph, pressTab });
   } finally {
     await browser.stop();
     server.close();

@@ -1,5 +1,5 @@
-import test_tabs { BrowserTab, css }
-import ./helpers { framing, open_following, scrub }
+import test_tabs { BrowserTab, css, role, wait }
+import ./helpers { framing, is_within, open_following, picture, scrub, time_of }
 
 with test_tabs
 
@@ -31,4 +31,98 @@ test "in a close-up, Tab stops on just the pot and the girl that are in it, and 
   expect framing(tab) == before and is_following(tab)
   for key in ["tab", "tab", "enter"] { tab.press(key) }
   expect tab.is_visible("Kumari saw it.")
+}
+
+test "with the whole village showing, Tab stops on all 24" {
+  set_time_limit(120s)
+  tab = open_following(1, 390, 800)
+  scrub(tab, 2700)
+  expect stops(tab, "tab", "The village", "Zoom in").size == 2
+  tab.click("Show all")
+  wait(1s)
+  all = stops(tab, "tab", "The village", "Zoom in")
+  expect all.size == 24 and all[0] == "The Weerasinghes’ pot" and all[23] == "Dilini Fernando"
+}
+
+// The pots and girls that are drawn wholly in the picture.
+fn in_picture(tab: BrowserTab) -> List<Text> {
+  var names = List<Text>()
+  frame = picture(tab)
+  for i, box in tab.bounding_boxes(css(".target")) {
+    if is_within(box, frame) {
+      names.push(tab.name_of(css(":nth-child({i + 1} of .target)")))
+    }
+  }
+
+  names
+}
+
+test "the focus stays on a girl whom the picture has left, and the keys go on working" {
+  set_time_limit(120s)
+  tab = open_following(1, 390, 800)
+  scrub(tab, 2700)
+  tab.focus("The village")
+  for key in ["tab", "tab"] { tab.press(key) }
+  for time in [2743, 2872, 2957, 3077, 3162] {
+    tab.press("l")
+    expect time_of(tab) == time and is_following(tab) and tab.is_focused("Kumari Gamage")
+  }
+
+  expect not in_picture(tab).has("Kumari Gamage")
+  tab.press("tab")
+  expect in_picture(tab).has(tab.name_of(css(":focus")))
+}
+
+test "a screen reader can reach the pots and girls that Tab passes over" {
+  tab = open_following(1, 390, 800)
+  scrub(tab, 2700)
+  tab.press_in("The village", "tab")
+  expect tab.count(
+    css(".target[role=button]:not([inert], [inert] *, [aria-hidden], [aria-hidden] *)")
+  ) == 24
+  expect not in_picture(tab).has("Dilini Fernando")
+  tab.press_in(role(:button, "Dilini Fernando"), "enter")
+  expect tab.has_text(css(".notice"), "It’s too soon to tell about Dilini.")
+}
+
+type Move = go_to(Int) | key(Text) | drag | resize(Int, Int)
+
+const moves: List<Move> = [
+  :go_to(1500),
+  :go_to(3700),
+  :key("+"),
+  :key("left"),
+  :drag,
+  :resize(932, 430),
+  :key("-"),
+  :key("down"),
+]
+
+fn make(tab: BrowserTab, move: Move) {
+  match move {
+    :go_to(time) => scrub(tab, time)
+    :key(key) => tab.press_in("The village", key)
+    :drag => {
+      tab.finger_down(css(".zoomable-frame"), 60.0, 40.0)
+      tab.finger_move(css(".zoomable-frame"), 230.0, 150.0)
+      tab.finger_up()
+    }
+    :resize(width, height) => tab.resize(width, height)
+  }
+
+  wait(1s)
+}
+
+// test/tab.mjs presses Tab while the picture is still moving.
+test "however the picture got there, Tab stops on all that's wholly in it, and on nothing else" {
+  set_time_limit(180s)
+  (seed, width, height) = each((2, 320, 568), (3, 568, 320), (4, 1280, 800))
+  tab = open_following(seed, width, height)
+  for move in moves {
+    make(tab, move)
+    (before, was_following, expected) = (framing(tab), is_following(tab), in_picture(tab))
+    expect stops(tab, "tab", "The village", "Zoom in") == expected
+    expect stops(tab, "shift+tab", "Zoom in", "The village") == expected.reversed()
+    expect framing(tab) == before and is_following(tab) == was_following
+  }
 }
