@@ -30,7 +30,12 @@ fn run(shortcut: Shortcut) {
 view Page() {
   var keys = shortcuts.Listener()
 
-  <main on.keydown={if @keys.press(event, commands) is some(shortcut) { run(shortcut) }}>
+  <main
+    on.keydown={
+      if event.key == "Tab" { lens.bound_tab() }
+      if @keys.press(event, commands) is some(shortcut) { run(shortcut) }
+    }
+  >
     <header>
       <h1>
         if search.is_found { <span class="seal">"Almost "</span> }

@@ -1,12 +1,14 @@
 // Which part of the print is in its frame.
 import icons { Icon }
-import page
+import page { Rect }
 import extra/zoomable { Zoom, Zoomable }
 import ./overlay { Overlay }
 import ./player
 import ./print { Print }
+import ./scene/area { Area }
 import ./scene/camera
 import ./scene/layout
+import ./scene/point { Point }
 import ./search
 import ./tracing
 
@@ -33,6 +35,31 @@ fn follow() {
 fn show_all() {
   @zoom = Zoom()
   @followed = none
+}
+
+// What the frame held when Tab was last pressed, and what it was about to hold. The two differ
+// while a zoom by hand is still gliding.
+var tab_bounds: List<Area> = []
+
+// Call this as Tab goes down, which is before the browser moves the focus.
+pub fn bound_tab() {
+  frame = page.rect(".zoomable-frame") else panic("the frame is always drawn")
+  print = page.rect(".layers") else panic("the print is always drawn")
+  @tab_bounds = [framed_now(frame, print), framed_at_rest(frame)]
+}
+
+fn framed_now(frame: Rect, print: Rect) -> Area {
+  units_per_pixel = layout.width / print.width
+  top_left = Point(frame.x - print.x, frame.y - print.y) * units_per_pixel
+  Area(top_left, top_left + Point(frame.width, frame.height) * units_per_pixel)
+}
+
+fn framed_at_rest(frame: Rect) -> Area {
+  pixels_per_unit = min(frame.width / layout.width, frame.height / layout.height) * @zoom.scale
+  camera.centered(
+    Point(@zoom.x * layout.width, @zoom.y * layout.height),
+    Point(frame.width, frame.height) / pixels_per_unit,
+  )
 }
 
 task keep_up {
@@ -81,7 +108,7 @@ pub view Lens() {
           traced={tracing.pots}
           is_found={search.is_found}
         />
-        <Overlay/>
+        <Overlay tab_bounds={@tab_bounds}/>
       </div>
     </Zoomable>
     <button

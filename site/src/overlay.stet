@@ -7,44 +7,48 @@ import ./rules/chain { Pot }
 import ./rules/hunt { Verdict }
 import ./rules/plots
 import ./rules/story
-import ./scene/carve { placed }
+import ./scene/area { Area }
 import ./scene/layout
 import ./scene/point { Point }
 import ./search { Guess }
 import ./tracing
 
-pub view Overlay() {
+// Tab only stops on a target that's wholly in each of `tab_bounds`.
+pub view Overlay(tab_bounds: [Area]) {
   <Layer class="overlay">
     if not tracing.pots.is_empty() { <Veil day={player.day} pots={tracing.pots}/> }
     if search.guess is some(guess) { <Reply guess={guess}/> }
     for pot in 0..plots.count {
-      <PotTarget pot={pot}/>
-      <GirlTarget pot={pot}/>
+      <PotTarget pot={pot} tab_bounds={tab_bounds}/>
+      <GirlTarget pot={pot} tab_bounds={tab_bounds}/>
     }
   </Layer>
 }
 
-view PotTarget(pot: Pot) {
+view PotTarget(pot: Pot, tab_bounds: [Area]) {
   yard = layout.yard(player.day, pot)
 
   <Target
     aria-label="The {story.family_name(player.day, pot)}’ pot"
     aria-pressed={tracing.pinned == pot}
-    transform={placed(yard.hearth(), facing: yard.facing)}
-    d="M-34-96H52V22H-34Z"
+    area={Area(
+      yard.hearth() - Point(34.0 * yard.facing, 96.0),
+      yard.hearth() + Point(52.0 * yard.facing, 22.0),
+    )}
+    tab_bounds={tab_bounds}
     on.pointerenter={if not event.touch { tracing.point_at(pot) }}
     on.pointerleave={tracing.point_at(none)}
     on.press={tracing.toggle_pin(pot)}
   />
 }
 
-view GirlTarget(pot: Pot) {
+view GirlTarget(pot: Pot, tab_bounds: [Area]) {
   (yard, family) = (layout.yard(player.day, pot), player.day.household(pot).family)
 
   <Target
     aria-label="{family.girl} {family.surname}"
-    transform={placed(yard.girl(), facing: yard.facing)}
-    d="M-30-84H30V10H-30Z"
+    area={Area(yard.girl() - Point(30.0, 84.0), yard.girl() + Point(30.0, 10.0))}
+    tab_bounds={tab_bounds}
     on.press={search.pick(pot)}
   />
 }
@@ -63,11 +67,15 @@ view Reply(guess: Guess) {
 }
 
 // SVG has no buttons. Enter's default is prevented, or it would also press whatever gets the focus.
-view Target(on.press, ...path) {
-  <path
+view Target(area: Area, tab_bounds: [Area], on.press, ...rect) {
+  <rect
     class="target"
     role="button"
-    tabindex="0"
+    x={area.top_left.x}
+    y={area.top_left.y}
+    width={area.size().x}
+    height={area.size().y}
+    tabindex={if tab_bounds.all(bounds => bounds.holds(area)) { 0 } else { -1 }}
     on.click={on.press()}
     on.keydown.enter.prevent={on.press()}
     on.keydown.space.prevent={on.press()}

@@ -11,6 +11,8 @@ pub fn Area.new(a: Point, b: Point) -> Area {
 pub fn Area.size(self) -> Point { @bottom_right - @top_left }
 pub fn Area.middle(self) -> Point { @top_left.toward(@bottom_right, 0.5) }
 
+pub fn Area.holds(self, other: Area) -> Bool { @joined(other) == self }
+
 // The smallest area that holds both.
 pub fn Area.joined(self, other: Area) -> Area {
   Area(least(@top_left, other.top_left), most(@bottom_right, other.bottom_right))

@@ -25,11 +25,13 @@ pub fn shot(day: Morning, time: Time, shape: F64) -> Area {
   wanted = subject(day, time)
   width_needed = max(wanted.size().x, wanted.size().y * shape)
   width = max(width_needed, (close_up_area * shape).sqrt())
-  size = Point(width, width / shape)
-  middle = Point(
-    kept_inside(wanted.middle().x, size.x, layout.width),
-    kept_inside(wanted.middle().y, size.y, layout.height),
-  )
+  centered(wanted.middle(), Point(width, width / shape))
+}
+
+// An area of this size, whose middle is as near to `aim` as the print's edges allow.
+pub fn centered(aim: Point, size: Point) -> Area {
+  middle =
+    Point(kept_inside(aim.x, size.x, layout.width), kept_inside(aim.y, size.y, layout.height))
 
   Area(middle - size / 2.0, middle + size / 2.0)
 }
