@@ -1,5 +1,5 @@
-import test_tabs { css, open_blank_tab }
-import ./helpers { open_still, scrub, time_of }
+import test_tabs { BrowserTab, css, open_blank_tab }
+import ./helpers { open_following, open_still, scrub, time_of }
 import ./rules/cast { Family }
 import ./rules/morning { Morning }
 
@@ -44,6 +44,25 @@ test "on a phone the page fits, and starts close up" {
   expect tab.attribute("Follow closely", "aria-pressed") == "true"
   slider = tab.bounding_box("Time of morning")
   expect slider.y + slider.height < 760.0
+}
+
+// What's wrong with how the page is laid out in its window.
+fn layout_faults(tab: BrowserTab) -> List<Text> {
+  var faults = List<Text>()
+  controls = tab.bounding_boxes(css("button, input, .zoomable-frame"))
+  if tab.bounding_box(css(".trough > svg")).width < 200.0 { faults.push("the trough is narrow") }
+  if tab.overflows_horizontally(css("h1")) { faults.push("the title runs out of its box") }
+  if tab.overflows_horizontally(css("html")) { faults.push("the page scrolls sideways") }
+  if controls.any(control => controls.count(other => other.overlaps(control)) > 1) {
+    faults.push("one control is over another")
+  }
+
+  faults
+}
+
+test "the page holds together when a 1280 by 800 window is zoomed to 400% or 300%" {
+  (width, height) = each((320, 200), (427, 267))
+  expect layout_faults(open_following(1, width, height, is_touch: false)) == []
 }
 
 test "pressing things at random doesn't break the page" {
