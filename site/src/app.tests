@@ -65,6 +65,24 @@ test "the page holds together when a 1280 by 800 window is zoomed to 400% or 300
   expect layout_faults(open_following(1, width, height, is_touch: false)) == []
 }
 
+// These take in both sides of each size at which style.css changes the layout.
+const widths = [320, 360, 400, 440, 479, 480, 520, 575, 576, 700, 895, 896, 1400]
+const heights = [200, 240, 330, 499, 500, 735, 900]
+
+test "the page holds together in any window of at least 320 by 200, with a mouse or a finger" {
+  set_time_limit(300s)
+  tab = open_following(1, 320, 200, is_touch: each(false, true))
+  var faults = List<Text>()
+  for height in heights {
+    for width in widths {
+      tab.resize(width, height)
+      faults.append(layout_faults(tab).map(fault => "{width} by {height}: {fault}"))
+    }
+  }
+
+  expect faults == []
+}
+
 test "pressing things at random doesn't break the page" {
   set_time_limit(120s)
   open_still("/?seed=-3").run_random_steps(40)
