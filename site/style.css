@@ -331,7 +331,7 @@ dialog.prize {
   .sheet { height: calc(100svh - 60px - 1.5rem); min-height: 12rem }
   .block { width: 100%; height: 100%; padding: 0 4.5rem 0 0 }
   .zoomable-buttons { right: 1rem; display: flex; flex-direction: column }
-  .timeline { flex-direction: row; align-items: center }
+  .timeline { flex-flow: row wrap-reverse; align-items: center }
   .narration { flex: none; min-height: 11.5rem }
 
   .follow {
@@ -342,6 +342,9 @@ dialog.prize {
     padding: 0.4rem 0;
     white-space: normal;
   }
+
+  /* The trough takes a row of its own if it would be any narrower than this. */
+  .trough { flex-basis: calc(200px + var(--thumb)) }
 
   /* Her print stands beside its words, or the dialog would open scrolled past it. */
   dialog.prize {
@@ -359,4 +362,9 @@ dialog.prize {
   .prize h2 { margin: 0; font-size: 1.5rem }
   .prize p { font-size: 0.95rem }
   .prize footer { grid-area: buttons; margin-top: 0.5rem }
+}
+
+/* A short window that's narrow too, as a zoomed one is, has no room for two columns. */
+@media (height < 500px) and (aspect-ratio >= 3 / 2) and (width < 30rem) {
+  main { grid-template: "sheet" "timeline" "notes" "title" "footer" / minmax(0, 1fr) }
 }

@@ -49,7 +49,9 @@ test "on a phone the page fits, and starts close up" {
 // What's wrong with how the page is laid out in its window.
 fn layout_faults(tab: BrowserTab) -> List<Text> {
   var faults = List<Text>()
-  controls = tab.bounding_boxes(css("button, input, .zoomable-frame"))
+
+  // The story's box stands for its lines, since it hides any that are scrolled out of it.
+  controls = tab.bounding_boxes(css("button:not(.clause), .narration, input, .zoomable-frame"))
   if tab.bounding_box(css(".trough > svg")).width < 200.0 { faults.push("the trough is narrow") }
   if tab.overflows_horizontally(css("h1")) { faults.push("the title runs out of its box") }
   if tab.overflows_horizontally(css("html")) { faults.push("the page scrolls sideways") }
