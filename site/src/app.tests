@@ -85,6 +85,19 @@ test "the page holds together in any window of at least 320 by 200, with a mouse
   expect faults == []
 }
 
+test "the prize doesn't scroll sideways in any small window" {
+  set_time_limit(120s)
+  tab = open_following(1, 390, 800, is_touch: false)
+  scrub(tab, 2700)
+  tab.click("Kumari Gamage")
+  for height in [200, 214, 240, 280, 330] {
+    for width in [320, 360, 480] {
+      tab.resize(width, height)
+      expect not tab.overflows_horizontally(css(".prize"))
+    }
+  }
+}
+
 test "pressing things at random doesn't break the page" {
   set_time_limit(120s)
   open_still("/?seed=-3").run_random_steps(40)
