@@ -260,7 +260,7 @@ h2 {
 }
 
 dialog.prize {
-  width: min(34rem, 94vw, 80dvh);
+  width: min(34rem, 94vw, max(80dvh, 18rem));
   background: var(--paper);
   color: var(--black);
   border: 3px solid var(--black);
