@@ -1,4 +1,4 @@
-import test_tabs { css }
+import test_tabs { becomes_true, css }
 import ./helpers { open_still, scrub, time_of }
 
 with test_tabs
@@ -53,4 +53,19 @@ test "J, K and L work the buttons" {
   expect time_of(tab) == 0
   tab.press("k")
   expect tab.is_visible("Pause")
+}
+
+const more = "More of the trace below"
+
+test "a long trace shows that there's more until its end is in sight, and a short one doesn't" {
+  set_time_limit(120s)
+  tab = open_still()
+  tab.resize(1366, 650)
+  scrub(tab, 5400)
+  tab.click("The Kandiahs’ pot")
+  expect becomes_true(1s, () => tab.is_visible(more))
+  tab.scroll_by(css(".inquest"), 0.0, 2000.0)
+  expect becomes_true(1s, () => not tab.is_visible(more))
+  tab.click("The Weerasinghes’ pot")
+  expect tab.count(css(".step")) == 1 and not becomes_true(1s, () => tab.is_visible(more))
 }
