@@ -1,5 +1,5 @@
-import test_tabs { becomes_true, css }
-import ./helpers { open_still, scrub, time_of }
+import test_tabs { BrowserTab, becomes_true, css, wait }
+import ./helpers { is_within, open_following, open_still, scrub, time_of, window }
 
 with test_tabs
 
@@ -68,4 +68,51 @@ test "a long trace shows that there's more until its end is in sight, and a shor
   expect becomes_true(1s, () => not tab.is_visible(more))
   tab.click("The Weerasinghes’ pot")
   expect tab.count(css(".step")) == 1 and not becomes_true(1s, () => tab.is_visible(more))
+}
+
+fn bottom_of(tab: BrowserTab, selector: Str) -> F64 {
+  box = tab.bounding_box(css(selector))
+  box.y + box.height
+}
+
+// Checks the sign against where the trace's last line is drawn, and returns whether it's showing.
+fn check_sign(tab: BrowserTab, width: Int, height: Int) -> Bool {
+  wait(1s)
+  fold = min(bottom_of(tab, ".inquest"), F64(height))
+
+  // A line has two pixels of padding below its words.
+  is_cut_off = bottom_of(tab, ".inquest li:last-child .clause:last-child") - 2.0 > fold
+  expect tab.is_visible(more) == is_cut_off
+  if is_cut_off {
+    expect is_within(tab.bounding_box(css(".more")), window(width, height))
+  }
+
+  is_cut_off
+}
+
+test "on any screen, the sign is in sight just when a trace's words run out of sight below" {
+  set_time_limit(180s)
+  (width, height) = each((320, 200), (390, 800), (844, 390), (820, 1180), (896, 500), (1366, 650))
+  tab = open_following(1, width, height, is_touch: false)
+  tab.press_in("The Kandiahs’ pot", "enter")
+  expect check_sign(tab, width, height)
+
+  // These go a little way, to the foot of the page, a little way back, and then to its head.
+  for pixels in [90.0, 3000.0, 3000.0, -60.0, -3000.0] {
+    tab.scroll_by(css(".inquest"), 0.0, pixels)
+    _ = check_sign(tab, width, height)
+  }
+}
+
+test "the sign keeps up when it's the room for a trace that changes" {
+  set_time_limit(120s)
+  tab = open_still()
+  tab.resize(1366, 650)
+  tab.press_in("The Ratnayakes’ pot", "enter")
+  expect not check_sign(tab, 1366, 650)
+  tab.click("Hint")
+  tab.click("Hint")
+  expect check_sign(tab, 1366, 650)
+  tab.resize(1366, 730)
+  expect not check_sign(tab, 1366, 730)
 }
