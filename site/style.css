@@ -216,6 +216,31 @@ h2 {
 }
 
 .inquest li { display: grid; grid-template-columns: auto 1fr; gap: 0.5rem; margin: 0 }
+.inquest li:last-child { position: relative }
+.inquest .clause { scroll-margin-bottom: 2rem }
+.trace-end { position: absolute; bottom: 2px }
+.narration:has(.inquest) { overflow: visible }
+
+/* It lies over the foot of the trace and takes no room, so it can't be what hides the end. */
+.more {
+  position: sticky;
+  bottom: 0;
+  display: flex;
+  flex: none;
+  align-items: center;
+  justify-content: center;
+  gap: 0.3rem;
+  height: 1.5rem;
+  margin-top: -2rem;
+  padding: 0 0.6rem;
+  background: var(--indigo);
+  color: var(--yellow);
+  border: 2px solid var(--black);
+  font-size: 0.85rem;
+  font-weight: bold;
+  white-space: nowrap;
+  pointer-events: none;
+}
 
 .step {
   display: grid;
@@ -302,6 +327,11 @@ dialog.prize {
   .sheet { height: calc(min(66vw, 72svh) + var(--button-strip)) }
   .narration { flex: none; min-height: 11.5rem }
   .narration > .sentence { font-size: 1.05rem }
+}
+
+/* Where the page scrolls in place of the trace, all of the trace can be below the window. */
+@media (width < 56rem), (orientation: portrait), (height < 500px) {
+  .more { position: fixed; left: 50%; translate: -50% }
 }
 
 @media (width < 36rem) {

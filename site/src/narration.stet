@@ -1,4 +1,5 @@
 // The words beside the print.
+import browser
 import icons { Icon }
 import ./player
 import ./rules/chain { Pot }
@@ -11,6 +12,17 @@ pub view Narration() {
 }
 
 view Inquest(pot: Pot) {
+  var has_more = false
+
+  // An end that has been scrolled off the top of the window counts as seen.
+  fn watch_end(end: HTMLElement) {
+    observer = IntersectionObserver(changes => {
+      for change in changes { @has_more = not change.is_intersecting }
+    }, root_margin: "100000px 0px 0px 0px")
+
+    observer.observe(end)
+  }
+
   <section class="narration">
     <header>
       <h2>"Why the {story.family_name(player.day, pot)} miss it"</h2>
@@ -22,9 +34,20 @@ view Inquest(pot: Pot) {
     </header>
     <ol class="inquest" reversed>
       for i, link in tracing.pots key link {
-        <li><span class="step">{tracing.pots.size - i}</span><Sentence pot={link}/></li>
+        <li>
+          <span class="step">{tracing.pots.size - i}</span>
+          <Sentence pot={link}/>
+          if i == tracing.pots.size - 1 {
+            <span class="trace-end" on.mount={watch_end(element)}></span>
+          }
+        </li>
       }
     </ol>
+    if @has_more {
+      <p class="more" aria-hidden="true">
+        <Icon name={icons.arrow_down}/>"More of the trace below"
+      </p>
+    }
   </section>
 }
 
