@@ -253,6 +253,28 @@ h2 {
   font-weight: bold;
 }
 
+/* The inquiry */
+
+.inquiry:not(.speaking) { position: absolute }
+.inquiry.speaking { padding-top: 0.7rem; border-top: 3px double var(--black) }
+.inquiry header { display: flex; align-items: baseline; justify-content: space-between }
+.inquiry header button { font-size: 0.95rem; font-weight: bold; text-decoration: underline }
+.question { margin-block: 0.25rem; font-size: 1.2rem; font-weight: bold; line-height: 1.2 }
+
+/* Beside the print, the story has no room to spare, so the button stands under the picture. */
+@media (width >= 56rem) and (orientation: landscape) and (height >= 500px) {
+  @supports (anchor-name: --picture) {
+    .block { anchor-name: --picture }
+
+    .invitation {
+      position: absolute;
+      position-anchor: --picture;
+      bottom: anchor(bottom);
+      justify-self: anchor-center;
+    }
+  }
+}
+
 /* The search for the girl */
 
 .notice {
@@ -260,6 +282,7 @@ h2 {
   grid-template-columns: 1fr auto;
   gap: 0.25rem;
   align-items: baseline;
+  margin-top: auto;
   padding: 0.6rem 0.75rem;
   background: var(--straw);
   border: 2px solid var(--black);

@@ -5,6 +5,7 @@ import ./lens { Lens }
 import ./narration { Narration }
 import ./player
 import ./prize { Notice, Prize }
+import ./question { Invitation, Question }
 import ./search
 import ./timeline { Timeline }
 import ./tracing
@@ -48,7 +49,7 @@ view Page() {
     </header>
     <div class="sheet"><Lens/></div>
     <Timeline/>
-    <aside><Narration/><Notice/></aside>
+    <aside><Question/><Narration/><Invitation/><Notice/></aside>
     <footer>
       <span class="edition">"Morning no. {player.seed}"</span>
       <button on.click={player.shuffle()}><Icon name={icons.shuffle}/>"Another morning"</button>

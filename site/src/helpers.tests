@@ -26,6 +26,16 @@ pub fn time_of(tab: BrowserTab) -> Int {
   tab.value("Time of morning").to_int() else panic("the slider has no number")
 }
 
+pub fn start_inquiry(time: Int) -> BrowserTab {
+  tab = open_still()
+  scrub(tab, time)
+  tab.click("Who started it?")
+  tab
+}
+
+// This only sees words that a screen reader would be told of.
+pub fn question(tab: BrowserTab) -> Text { tab.texts(css("[role=status] .question")).join("") }
+
 pub fn picture(tab: BrowserTab) -> BoundingBox { tab.bounding_box(css(".zoomable-frame")) }
 
 pub fn window(width: Int, height: Int) -> BoundingBox {

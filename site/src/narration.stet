@@ -5,9 +5,11 @@ import ./player
 import ./rules/chain { Pot }
 import ./rules/plots
 import ./rules/story
+import ./sleuthing
 import ./tracing
 
 pub view Narration() {
+  if sleuthing.open is not none { return }
   if tracing.pots.first() is some(pot) { <Inquest key={pot} pot={pot}/> } else { <Commentary/> }
 }
 

@@ -11,6 +11,7 @@ import ./scene/area { Area }
 import ./scene/layout
 import ./scene/point { Point }
 import ./search { Guess }
+import ./sleuthing
 import ./tracing
 
 // Tab only stops on a target that's wholly in each of `tab_bounds`.
@@ -19,7 +20,7 @@ pub view Overlay(tab_bounds: [Area]) {
     if not tracing.pots.is_empty() { <Veil day={player.day} pots={tracing.pots}/> }
     if search.guess is some(guess) { <Reply guess={guess}/> }
     for pot in 0..plots.count {
-      <PotTarget pot={pot} tab_bounds={tab_bounds}/>
+      if sleuthing.open is none { <PotTarget pot={pot} tab_bounds={tab_bounds}/> }
       <GirlTarget pot={pot} tab_bounds={tab_bounds}/>
     }
   </Layer>

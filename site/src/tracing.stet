@@ -16,8 +16,12 @@ fn traced(chosen: Pot?) -> List<Pot> {
 pub fn point_at(pot: Pot?) { @pointed = pot }
 
 pub fn toggle_pin(pot: Pot) {
-  if @pinned == pot { clear() } else { @pinned = pot }
+  if @pinned == pot { clear() } else { keep(pot) }
+}
+
+pub fn keep(pot: Pot) {
   @pointed = none
+  @pinned = pot
 }
 
 pub fn clear() {

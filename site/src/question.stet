@@ -1,0 +1,27 @@
+// What an inquiry says, and the buttons that begin and end one.
+import icons { Icon }
+import ./player
+import ./sleuthing
+
+pub view Invitation() {
+  if sleuthing.open is none {
+    <button class="invitation" on.click={sleuthing.begin()}>
+      <Icon name={icons.search}/>"Who started it?"
+    </button>
+  }
+}
+
+// The status is there even when it's empty, or a screen reader would miss its first words.
+pub view Question() {
+  <section class="inquiry" class.speaking={sleuthing.open is not none}>
+    if sleuthing.open is not none {
+      <header>
+        <h2>"Inquiry"</h2>
+        <button class="plain" on.click={sleuthing.close()}>"Give up"</button>
+      </header>
+    }
+    <div role="status" aria-atomic="false">
+      if sleuthing.open is some(open) { <p class="question">{open.words(player.day)}</p> }
+    </div>
+  </section>
+}
