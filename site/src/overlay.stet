@@ -10,6 +10,7 @@ import ./rules/story
 import ./scene/area { Area }
 import ./scene/layout
 import ./scene/point { Point }
+import ./scene/targets
 import ./search { Guess }
 import ./sleuthing
 import ./tracing
@@ -27,15 +28,10 @@ pub view Overlay(tab_bounds: [Area]) {
 }
 
 view PotTarget(pot: Pot, tab_bounds: [Area]) {
-  yard = layout.yard(player.day, pot)
-
   <Target
     aria-label="The {story.family_name(player.day, pot)}’ pot"
     aria-pressed={tracing.pinned == pot}
-    area={Area(
-      yard.hearth() - Point(34.0 * yard.facing, 96.0),
-      yard.hearth() + Point(52.0 * yard.facing, 22.0),
-    )}
+    area={targets.of_pot(layout.yard(player.day, pot))}
     tab_bounds={tab_bounds}
     on.pointerenter={if not event.touch { tracing.point_at(pot) }}
     on.pointerleave={tracing.point_at(none)}
@@ -48,7 +44,7 @@ view GirlTarget(pot: Pot, tab_bounds: [Area]) {
 
   <Target
     aria-label="{family.girl} {family.surname}"
-    area={Area(yard.girl() - Point(30.0, 84.0), yard.girl() + Point(30.0, 10.0))}
+    area={targets.of_girl(yard)}
     tab_bounds={tab_bounds}
     on.press={search.pick(pot)}
   />

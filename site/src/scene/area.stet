@@ -18,6 +18,12 @@ pub fn Area.joined(self, other: Area) -> Area {
   Area(least(@top_left, other.top_left), most(@bottom_right, other.bottom_right))
 }
 
+// Areas that only touch have no overlap.
+pub fn Area.overlap(self, other: Area) -> Area? {
+  (from, to) = (most(@top_left, other.top_left), least(@bottom_right, other.bottom_right))
+  if from.x < to.x and from.y < to.y { Area(from, to) } else { none }
+}
+
 // Whatever both areas hold is held all the way from one to the other.
 pub fn Area.toward(self, other: Area, share: F64) -> Area {
   Area(@top_left.toward(other.top_left, share), @bottom_right.toward(other.bottom_right, share))
