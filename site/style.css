@@ -261,6 +261,10 @@ h2 {
 .inquiry header button { font-size: 0.95rem; font-weight: bold; text-decoration: underline }
 .question { margin-block: 0.25rem; font-size: 1.2rem; font-weight: bold; line-height: 1.2 }
 
+/* These take turns in the same room, so that a pick moves nothing. */
+.reply, .inquiry .advice { min-height: 2lh; font-size: 1rem; line-height: 1.2 }
+.reply { color: var(--red); font-weight: bold }
+
 /* Beside the print, the story has no room to spare, so the button stands under the picture. */
 @media (width >= 56rem) and (orientation: landscape) and (height >= 500px) {
   @supports (anchor-name: --picture) {

@@ -36,6 +36,13 @@ pub fn start_inquiry(time: Int) -> BrowserTab {
 // This only sees words that a screen reader would be told of.
 pub fn question(tab: BrowserTab) -> Text { tab.texts(css("[role=status] .question")).join("") }
 
+pub fn reply(tab: BrowserTab) -> Text { tab.texts(css("[role=status] .reply")).join("") }
+
+pub fn pick_at(tab: BrowserTab, time: Int, figure: Str) {
+  scrub(tab, time)
+  tab.click(figure)
+}
+
 pub fn picture(tab: BrowserTab) -> BoundingBox { tab.bounding_box(css(".zoomable-frame")) }
 
 pub fn window(width: Int, height: Int) -> BoundingBox {

@@ -5,6 +5,7 @@ import ./player
 import ./print { Layer }
 import ./rules/chain { Pot }
 import ./rules/hunt { Verdict }
+import ./rules/inquiry { Figure }
 import ./rules/plots
 import ./rules/story
 import ./scene/area { Area }
@@ -20,6 +21,11 @@ pub view Overlay(tab_bounds: [Area]) {
   <Layer class="overlay">
     if not tracing.pots.is_empty() { <Veil day={player.day} pots={tracing.pots}/> }
     if search.guess is some(guess) { <Reply guess={guess}/> }
+
+    // The girls lie on top, so that a press on one is never a wrong pick.
+    if sleuthing.open is some(open) {
+      <Suspects figures={open.suspects(player.day)} tab_bounds={tab_bounds}/>
+    }
     for pot in 0..plots.count {
       if sleuthing.open is none { <PotTarget pot={pot} tab_bounds={tab_bounds}/> }
       <GirlTarget pot={pot} tab_bounds={tab_bounds}/>
@@ -27,12 +33,32 @@ pub view Overlay(tab_bounds: [Area]) {
   </Layer>
 }
 
+view Suspects(figures: [Figure], tab_bounds: [Area]) {
+  live rooms = figures.map(figure => targets.of_figure(player.day, figure, player.time))
+
+  for i, figure in figures key figure {
+    name = inquiry.name(player.day, figure)
+    <Target
+      aria-label="{name[..1].upper_ascii()}{name[1..]}"
+      area={targets.share_of(@rooms[i], @rooms)}
+      is_tab_stop={is_inside(@rooms[i], tab_bounds)}
+      on.press={sleuthing.pick(figure)}
+    />
+  }
+}
+
+fn is_inside(area: Area, tab_bounds: [Area]) -> Bool {
+  tab_bounds.all(bounds => bounds.holds(area))
+}
+
 view PotTarget(pot: Pot, tab_bounds: [Area]) {
+  area = targets.of_pot(layout.yard(player.day, pot))
+
   <Target
     aria-label="The {story.family_name(player.day, pot)}’ pot"
     aria-pressed={tracing.pinned == pot}
-    area={targets.of_pot(layout.yard(player.day, pot))}
-    tab_bounds={tab_bounds}
+    area={area}
+    is_tab_stop={is_inside(area, tab_bounds)}
     on.pointerenter={if not event.touch { tracing.point_at(pot) }}
     on.pointerleave={tracing.point_at(none)}
     on.press={tracing.toggle_pin(pot)}
@@ -40,12 +66,12 @@ view PotTarget(pot: Pot, tab_bounds: [Area]) {
 }
 
 view GirlTarget(pot: Pot, tab_bounds: [Area]) {
-  (yard, family) = (layout.yard(player.day, pot), player.day.household(pot).family)
+  (area, family) = (targets.of_girl(layout.yard(player.day, pot)), player.day.household(pot).family)
 
   <Target
     aria-label="{family.girl} {family.surname}"
-    area={targets.of_girl(yard)}
-    tab_bounds={tab_bounds}
+    area={area}
+    is_tab_stop={is_inside(area, tab_bounds)}
     on.press={search.pick(pot)}
   />
 }
@@ -64,7 +90,7 @@ view Reply(guess: Guess) {
 }
 
 // SVG has no buttons. Enter's default is prevented, or it would also press whatever gets the focus.
-view Target(area: Area, tab_bounds: [Area], on.press, ...rect) {
+view Target(area: Area, is_tab_stop: Bool, on.press, ...rect) {
   <rect
     class="target"
     role="button"
@@ -72,7 +98,7 @@ view Target(area: Area, tab_bounds: [Area], on.press, ...rect) {
     y={area.top_left.y}
     width={area.size().x}
     height={area.size().y}
-    tabindex={if tab_bounds.all(bounds => bounds.holds(area)) { 0 } else { -1 }}
+    tabindex={if is_tab_stop { 0 } else { -1 }}
     on.click={on.press()}
     on.keydown.enter.prevent={on.press()}
     on.keydown.space.prevent={on.press()}

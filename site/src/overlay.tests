@@ -1,5 +1,9 @@
-import test_tabs { BrowserTab, css, role, wait }
-import ./helpers { framing, is_within, open_following, picture, scrub, time_of }
+import test_tabs { BoundingBox, BrowserTab, css, role, wait }
+import ./helpers {
+  framing, is_within, open_following, picture, question, scrub, start_inquiry, time_of,
+}
+import ./rules/cast { Animal, Family }
+import ./rules/morning { Morning }
 
 with test_tabs
 
@@ -124,5 +128,86 @@ test "however the picture got there, Tab stops on all that's wholly in it, and o
     expect stops(tab, "tab", "The village", "Zoom in") == expected
     expect stops(tab, "shift+tab", "Zoom in", "The village") == expected.reversed()
     expect framing(tab) == before and is_following(tab) == was_following
+  }
+}
+
+const bystanders_and_astrologer: List<Text> = [
+  "Somebody’s uncle",
+  "The astrologer",
+  "The balloon seller",
+  "The carter",
+  "The coconut seller",
+  "The dancer",
+  "The drummer",
+  "The egg lady",
+  "The headman",
+  "The postman",
+  "The schoolboy",
+  "The visiting aunt",
+]
+
+// Tab has to stop on these, in this order, and then on the twelve girls.
+fn check_suspects(tab: BrowserTab, suspects: List<Text>) {
+  names = stops(tab, "tab", "The village", "Zoom in")
+  girls = Family.all.map(family => "{family.girl} {family.surname}")
+  expect names[..suspects.size] == suspects and names[suspects.size..].sorted() == girls.sorted()
+}
+
+test "in an inquiry, Tab stops on the girls and on the kind of figure that's asked for" {
+  set_time_limit(180s)
+  tab = start_inquiry(5400)
+  scrub(tab, 4674)
+  check_suspects(tab, bystanders_and_astrologer)
+  tab.press_in("The egg lady", "enter")
+  tab.press("j")
+  expect question(tab) == "What upset the egg lady?" and time_of(tab) == 4554
+  check_suspects(tab, Animal.all.map(animal => "The {animal.called[2..]}").sorted())
+  tab.press_in("The peacock", "enter")
+  check_suspects(tab, Family.all.map(family => "The {family.surname}s’ pot").sorted())
+}
+
+test "in a close-up, Tab passes over the suspects that aren't wholly in the picture" {
+  set_time_limit(120s)
+  tab = open_following(1, 390, 800)
+  tab.click("Who started it?")
+  for (time, answer) in [
+    (4674, "The egg lady"), (4554, "The peacock"), (4382, "The Bandaras’ pot"),
+  ] {
+    scrub(tab, time)
+    (before, expected) = (framing(tab), in_picture(tab))
+    expect expected.has(answer) and expected.size < 8
+    expect stops(tab, "tab", "The village", "Zoom in") == expected and framing(tab) == before
+    tab.press_in(answer, "enter")
+  }
+}
+
+// Whether each stroke of a figure's drawing is inside the room that its target allows.
+fn fits(tab: BrowserTab, figure: Figure, drawing: Str) -> Bool {
+  (print, room) =
+    (tab.bounding_box(css(".layers")), targets.of_figure(Morning(1), figure, time_of(tab)))
+  (corner, size) =
+    (room.top_left * (print.width / layout.width), room.size() * (print.width / layout.width))
+  box = BoundingBox { x: print.x + corner.x, y: print.y + corner.y, width: size.x, height: size.y }
+  strokes = tab.bounding_boxes(css("{drawing} path"))
+  strokes.size > 3 and strokes.all(stroke => is_within(stroke, box))
+}
+
+test "every bystander and animal is drawn inside the room that's allowed for pressing it" {
+  set_time_limit(180s)
+  (tab, pot) = (helpers.open_still(), each(1..12))
+
+  // Between them, the eleven bystanders are seen all through a somersault.
+  for cue in [-300, -278, -230, -205 + 2 * pot, -181 + 2 * pot, -73, 110 + 2 * pot, 150] {
+    scrub(tab, Morning(1).chain.spills_at(pot) + cue)
+    expect fits(tab, :bystander(pot), "[data-pot='{pot}'] .person")
+    expect fits(tab, :animal(pot), "[data-pot='{pot}'] .animal")
+  }
+}
+
+test "so is the astrologer" {
+  tab = helpers.open_still()
+  for time in [0, 57, 137, 257, 400, 480] {
+    scrub(tab, time)
+    expect fits(tab, :astrologer, "[data-pot='0'] .person")
   }
 }

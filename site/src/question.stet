@@ -22,6 +22,12 @@ pub view Question() {
     }
     <div role="status" aria-atomic="false">
       if sleuthing.open is some(open) { <p class="question">{open.words(player.day)}</p> }
+
+      // The key has a reply told again when the same pick is made twice.
+      if sleuthing.reply is some(reply) { <p class="reply" key={sleuthing.picks_made}>{reply}</p> }
     </div>
+    if sleuthing.open is not none and sleuthing.reply is none {
+      <p class="advice">"Go back in time, and press them on the print in the act."</p>
+    }
   </section>
 }

@@ -1,5 +1,5 @@
-import test_tabs { BrowserTab, css }
-import ./helpers { open_still, question, scrub, start_inquiry, time_of }
+import test_tabs { BrowserTab, css, wait }
+import ./helpers { open_still, pick_at, question, reply, scrub, start_inquiry, time_of }
 
 with test_tabs
 
@@ -50,6 +50,65 @@ test "pointing at a pot or pressing it traces nothing" {
   tab.pointer_down()
   tab.pointer_up()
   expect tab.count(css(".thread, .veil, .clause")) == 0
+}
+
+const go_earlier = "Yes, but catch them in the act. Go earlier."
+const go_later = "Yes, but catch them in the act. Go later."
+
+test "the right bystander has to be caught in the act, and the froth stays where it is" {
+  tab = start_inquiry(5400)
+  pick_at(tab, 4747, "The egg lady")
+  expect reply(tab) == go_earlier and time_of(tab) == 4747
+  pick_at(tab, 4541, "The egg lady")
+  expect reply(tab) == go_later and question(tab) == "Who distracted the Fernandos?"
+  time = each(4542, 4746)
+  pick_at(tab, time, "The egg lady")
+  expect question(tab) == "What upset the egg lady?" and reply(tab) == "" and time_of(tab) == time
+}
+
+test "a reply goes once the time changes, and doesn't come back" {
+  tab = start_inquiry(5400)
+  pick_at(tab, 4674, "The postman")
+  expect reply(tab) == "Not the postman."
+  for time in [4675, 4674] {
+    scrub(tab, time)
+    expect reply(tab) == ""
+  }
+}
+
+test "a reply also goes with its question, though the time hasn't changed" {
+  tab = start_inquiry(5400)
+  pick_at(tab, 4674, "The postman")
+  tab.click(each("The egg lady", "Give up"))
+  expect reply(tab) == ""
+}
+
+test "a pick stops the morning, so that its reply can be read" {
+  tab = start_inquiry(5400)
+  tab.click("Play")
+  wait(1s)
+  tab.press_in("The postman", "space")
+  stopped_at = time_of(tab)
+  wait(1s)
+  expect stopped_at > 4759 and time_of(tab) == stopped_at and reply(tab) == "Not the postman."
+}
+
+test "the animal and then the pot have to be caught in the act too" {
+  set_time_limit(120s)
+  (animal_time, pot_time) = each((4457, 4300), (4581, 4439))
+  tab = start_inquiry(5400)
+  pick_at(tab, 4674, "The egg lady")
+  for (figure, too_late, too_soon, time, next) in [
+    ("The peacock", 4582, 4456, animal_time, "Whose milk drew the peacock?"),
+    ("The Bandaras’ pot", 4440, 4299, pot_time, "Who distracted the Bandaras?"),
+  ] {
+    pick_at(tab, too_late, figure)
+    expect reply(tab) == go_earlier
+    pick_at(tab, too_soon, figure)
+    expect reply(tab) == go_later
+    pick_at(tab, time, figure)
+    expect question(tab) == next
+  }
 }
 
 test "giving up keeps the whole trace, and Escape doesn't give up" {

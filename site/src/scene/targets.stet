@@ -23,7 +23,7 @@ pub fn of_figure(day: Morning, figure: Figure, time: Time) -> Area {
     :pot(pot) => of_pot(layout.yard(day, pot))
     :bystander(pot) => of_bystander(crossing_of(day, pot), day.cue(pot, time))
     :animal(pot) =>
-      standing(routes.animal(crossing_of(day, pot), day.cue(pot, time)), 64.0, 72.0, 20.0)
+      standing(routes.animal(crossing_of(day, pot), day.cue(pot, time)), 68.0, 78.0, 20.0)
     :astrologer => upright(routes.astrologer(layout.yard(day, 0), day.cue(0, time)))
   }
 }
@@ -58,11 +58,13 @@ fn crossing_of(day: Morning, pot: LaterPot) -> Crossing {
   layout.crossing(day, day.chain.cause(pot) else panic("only the first pot has no cause"), pot)
 }
 
+const sits = cues.laps + 6
+
 // A fall is a somersault, and then a sit-down that lasts until well after the pot has gone.
 fn of_bystander(crossing: Crossing, cue: Cue) -> Area {
   ground = routes.bystander(crossing, cue)
-  if cues.trips <= cue < cues.laps { return standing(ground, 75.0, 140.0, 15.0) }
-  if cues.laps <= cue < cues.turns_back {
+  if cues.trips <= cue < sits { return standing(ground, 75.0, 140.0, 15.0) }
+  if sits <= cue < cues.turns_back {
     standing(ground, 60.0, 88.0, 15.0)
   } else {
     upright(ground)
