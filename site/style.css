@@ -264,6 +264,7 @@ h2 {
 /* These take turns in the same room, so that a pick moves nothing. */
 .reply, .inquiry .advice { min-height: 2lh; font-size: 1rem; line-height: 1.2 }
 .reply { color: var(--red); font-weight: bold }
+.solved .inquest li { display: block }
 
 /* Beside the print, the story has no room to spare, so the button stands under the picture. */
 @media (width >= 56rem) and (orientation: landscape) and (height >= 500px) {
@@ -338,7 +339,7 @@ dialog.prize {
     max-width: calc(max(100dvh, 36rem) * 1.5 + 18rem);
   }
 
-  main:has(.inquest) > header p { display: none }
+  main:has(.inquest, .speaking) > header p { display: none }
 }
 
 /* On a phone or an upright tablet, the page is one column, and it scrolls. */
@@ -359,6 +360,9 @@ dialog.prize {
 /* Where the page scrolls in place of the trace, all of the trace can be below the window. */
 @media (width < 56rem), (orientation: portrait), (height < 500px) {
   .more { position: fixed; left: 50%; translate: -50% }
+
+  /* In an inquiry it would lie over the timeline or the reply. */
+  .solved .more { display: none }
 }
 
 @media (width < 36rem) {

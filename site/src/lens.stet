@@ -10,6 +10,7 @@ import ./scene/camera
 import ./scene/layout
 import ./scene/point { Point }
 import ./search
+import ./sleuthing
 import ./tracing
 
 var zoom = Zoom()
@@ -35,6 +36,17 @@ fn follow() {
 fn show_all() {
   @zoom = Zoom()
   @followed = none
+}
+
+// Two quick picks near each other look like a double press, which zooms in as the pointer lifts.
+// So while one is down on a suspect, this has the zoom to put back, and whether it was followed.
+var held: (Zoom, Bool)? = none
+
+pub fn hold_zoom() { @held = (@zoom, @is_following) }
+
+fn release_zoom() {
+  (kept, was_following) = @held.take() else return
+  if was_following { follow() } else { @zoom = kept }
 }
 
 // What the frame held when Tab was last pressed, and what it was about to hold. The two differ
@@ -99,13 +111,20 @@ pub view Lens() {
     })
   }
 
-  <div id="picture" class="block" class.following={@is_following}>
+  <div
+    id="picture"
+    class="block"
+    class.following={@is_following}
+    on.pointermove={if @held is not none { hold_zoom() }}
+    on.pointerup={release_zoom()}
+    on.pointercancel={@held = none}
+  >
     <Zoomable label="The village" fills most={6.0} zoom={edit @zoom}>
       <div class="layers">
         <Print
           day={player.day}
           time={player.time}
-          traced={tracing.pots}
+          traced={if sleuthing.open is some(open) { open.solved } else { tracing.pots }}
           is_found={search.is_found}
         />
         <Overlay tab_bounds={@tab_bounds}/>

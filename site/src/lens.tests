@@ -1,5 +1,7 @@
 import test_tabs { BoundingBox, BrowserTab, becomes_true, css, wait }
-import ./helpers { framing, is_within, open_following, open_still, picture, scrub, time_of, window }
+import ./helpers {
+  framing, is_within, open_following, open_still, picture, question, reply, scrub, time_of, window,
+}
 import ./rules/cues
 import ./rules/morning { Morning }
 
@@ -346,4 +348,50 @@ test "dragging by hand takes over from following" {
   tab.finger_move(css(".zoomable-frame"), 200.0, 30.0)
   tab.finger_up()
   expect tab.attribute("Follow closely", "aria-pressed") == "false"
+}
+
+test "two quick picks in one place don't zoom, or end following" {
+  set_time_limit(120s)
+  (follows, is_touch) = each((true, true), (true, false), (false, false))
+  tab = open_following(1, 1280, 800, is_touch: is_touch)
+  if not follows { tab.click("Follow closely") }
+  scrub(tab, 2800)
+  tab.click("Who started it?")
+  scrub(tab, 2538)
+  wait(1s)
+  before = framing(tab)
+  for figure in ["The schoolboy", "The wild piglet"] {
+    if is_touch { tab.tap(figure) } else { tab.click(figure) }
+  }
+
+  // Stet drops the second half of a double tap if it lands on a control that the first put there.
+  wait(1s)
+  expect question(tab)
+    == if is_touch { "What upset the schoolboy?" } else { "Whose milk drew the wild piglet?" }
+  expect framing(tab) == before
+  expect tab.attribute("Follow closely", "aria-pressed") == "{follows}"
+}
+
+test "a drag that begins on a suspect moves the picture, and picks nobody" {
+  tab = open_following(1, 390, 800)
+  tab.click("Who started it?")
+  before = framing(tab)
+  tab.point_at("The egg lady", 5.0, 5.0)
+  tab.pointer_down()
+  tab.point_at(css(".zoomable-frame"), 340.0, 60.0)
+  tab.pointer_up()
+  expect framing(tab) != before and reply(tab) == ""
+}
+
+test "a pinch with one finger resting on a suspect zooms, and picks nobody" {
+  tab = open_following(1, 390, 800)
+  tab.click("Who started it?")
+  before = framing(tab)
+  tab.finger_down("The egg lady", 5.0, 5.0)
+  tab.finger_down(css(".zoomable-frame"), 180.0, 150.0, finger: 2)
+  tab.finger_move(css(".zoomable-frame"), 120.0, 90.0, finger: 2)
+  tab.finger_up()
+  tab.finger_up(finger: 2)
+  wait(1s)
+  expect framing(tab)[2] > before[2] and reply(tab) == ""
 }

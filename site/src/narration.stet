@@ -9,11 +9,34 @@ import ./sleuthing
 import ./tracing
 
 pub view Narration() {
-  if sleuthing.open is not none { return }
-  if tracing.pots.first() is some(pot) { <Inquest key={pot} pot={pot}/> } else { <Commentary/> }
+  if sleuthing.open is some(open) {
+    if not open.solved.is_empty() {
+      <section class="narration solved">
+        <Sentences pots={open.solved} is_numbered={false}/>
+      </section>
+    }
+  } else if tracing.pots.first() is some(pot) {
+    <Inquest key={pot} pot={pot}/>
+  } else {
+    <Commentary/>
+  }
 }
 
 view Inquest(pot: Pot) {
+  <section class="narration">
+    <header>
+      <h2>"Why the {story.family_name(player.day, pot)} miss it"</h2>
+      if tracing.pinned is not none {
+        <button class="plain" aria-label="Stop tracing" on.click={tracing.clear()}>
+          <Icon name={icons.x}/>
+        </button>
+      }
+    </header>
+    <Sentences pots={tracing.pots} is_numbered/>
+  </section>
+}
+
+view Sentences(pots: [Pot], is_numbered: Bool) {
   var has_more = false
 
   // An end that has been scrolled off the top of the window counts as seen.
@@ -25,32 +48,22 @@ view Inquest(pot: Pot) {
     observer.observe(end)
   }
 
-  <section class="narration">
-    <header>
-      <h2>"Why the {story.family_name(player.day, pot)} miss it"</h2>
-      if tracing.pinned is not none {
-        <button class="plain" aria-label="Stop tracing" on.click={tracing.clear()}>
-          <Icon name={icons.x}/>
-        </button>
-      }
-    </header>
-    <ol class="inquest" reversed>
-      for i, link in tracing.pots key link {
-        <li>
-          <span class="step">{tracing.pots.size - i}</span>
-          <Sentence pot={link}/>
-          if i == tracing.pots.size - 1 {
-            <span class="trace-end" on.mount={watch_end(element)}></span>
-          }
-        </li>
-      }
-    </ol>
-    if @has_more {
-      <p class="more" aria-hidden="true">
-        <Icon name={icons.arrow_down}/>"More of the trace below"
-      </p>
+  <ol class="inquest" reversed>
+    for i, link in pots key link {
+      <li>
+        if is_numbered { <span class="step">{pots.size - i}</span> }
+        <Sentence pot={link}/>
+        if i == pots.size - 1 {
+          <span class="trace-end" on.mount={watch_end(element)}></span>
+        }
+      </li>
     }
-  </section>
+  </ol>
+  if @has_more {
+    <p class="more" aria-hidden="true">
+      <Icon name={icons.arrow_down}/>"More of the trace below"
+    </p>
+  }
 }
 
 view Commentary() {

@@ -1,5 +1,9 @@
 import test_tabs { BrowserTab, becomes_true, css, wait }
-import ./helpers { is_within, open_following, open_still, scrub, time_of, window }
+import ./helpers {
+  is_within, open_following, open_still, pick_at, scrub, start_inquiry, time_of, window,
+}
+import ./rules/inquiry { Figure }
+import ./rules/morning { Morning }
 
 with test_tabs
 
@@ -115,4 +119,30 @@ test "the sign keeps up when it's the room for a trace that changes" {
   expect check_sign(tab, 1366, 650)
   tab.resize(1366, 730)
   expect not check_sign(tab, 1366, 730)
+}
+
+test "beside the print, the sign keeps up as an inquiry's sentences are added" {
+  set_time_limit(180s)
+  tab = start_inquiry(5400)
+  tab.resize(1366, 650)
+  day = Morning(1)
+  chain = day.chain.trace(11)
+  var signs = List<Bool>()
+  for i, pot in chain[..4] {
+    cause = chain[i + 1]
+    for (figure, time) in [
+      (Figure.bystander(pot), day.chain.spills_at(pot) - 73),
+      (Figure.animal(pot), day.chain.spills_at(pot) - 193),
+      (Figure.pot(cause), day.chain.spills_at(cause) + 12),
+    ] {
+      name = inquiry.name(day, figure)
+      pick_at(tab, time, "{name[..1].upper_ascii()}{name[1..]}")
+    }
+
+    signs.push(check_sign(tab, 1366, 650))
+  }
+
+  expect not signs[0] and signs[3]
+  tab.scroll_by(css(".inquest"), 0.0, 2000.0)
+  expect not check_sign(tab, 1366, 650)
 }

@@ -1,6 +1,7 @@
 // A clear sheet over the print, for whatever can be pointed at and whatever that brings up.
 import ./art/marks { Speech }
 import ./art/thread { Veil }
+import ./lens
 import ./player
 import ./print { Layer }
 import ./rules/chain { Pot }
@@ -42,6 +43,7 @@ view Suspects(figures: [Figure], tab_bounds: [Area]) {
       aria-label="{name[..1].upper_ascii()}{name[1..]}"
       area={targets.share_of(@rooms[i], @rooms)}
       is_tab_stop={is_inside(@rooms[i], tab_bounds)}
+      on.pointerdown={lens.hold_zoom()}
       on.press={sleuthing.pick(figure)}
     />
   }

@@ -27,7 +27,7 @@ pub view Question() {
       if sleuthing.reply is some(reply) { <p class="reply" key={sleuthing.picks_made}>{reply}</p> }
     </div>
     if sleuthing.open is not none and sleuthing.reply is none {
-      <p class="advice">"Go back in time, and press them on the print in the act."</p>
+      <p class="advice">"Scrub back to find the cause, and press it on the print."</p>
     }
   </section>
 }

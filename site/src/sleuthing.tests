@@ -111,6 +111,31 @@ test "the animal and then the pot have to be caught in the act too" {
   }
 }
 
+test "a mishap gets its sentence and its thread with its third answer, and keeps them" {
+  set_time_limit(120s)
+  tab = start_inquiry(5400)
+  pick_at(tab, 4674, "The egg lady")
+  pick_at(tab, 4554, "The peacock")
+  expect tab.count(css(".thread, .clause")) == 0
+  pick_at(tab, 4382, "The Bandaras’ pot")
+  thread = helpers.paths_of(tab, "thread")
+  for time in [4382, 0, 5400] {
+    scrub(tab, time)
+    expect tab.texts(css(".clause")) == [
+      "The Bandaras’ milk draws a peacock,",
+      "which flusters the egg lady,",
+      "whose hens flap through the Fernandos’ yard,",
+      "and their milk boils over behind their backs.",
+    ]
+
+    expect tab.count(css(".veil, .medal, .step, .traced")) == 0
+    expect thread.size == 1 and helpers.paths_of(tab, "thread") == thread
+  }
+
+  tab.click("Give up")
+  expect helpers.paths_of(tab, "thread")[..1] == thread
+}
+
 test "giving up keeps the whole trace, and Escape doesn't give up" {
   tab = start_inquiry(5400)
   tab.press("escape")
