@@ -259,7 +259,7 @@ h2 {
 .inquiry.speaking { padding-top: 0.7rem; border-top: 3px double var(--black) }
 .inquiry header { display: flex; align-items: baseline; justify-content: space-between }
 .inquiry header button { font-size: 0.95rem; font-weight: bold; text-decoration: underline }
-.question { margin-block: 0.25rem; font-size: 1.2rem; font-weight: bold; line-height: 1.2 }
+.question, .conclusion { margin-block: 0.25rem; font-size: 1.2rem; font-weight: bold; line-height: 1.2 }
 
 /* These take turns in the same room, so that a pick moves nothing. */
 .reply, .inquiry .advice { min-height: 2lh; font-size: 1rem; line-height: 1.2 }

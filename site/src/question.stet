@@ -13,7 +13,7 @@ pub view Invitation() {
 
 // The status is there even when it's empty, or a screen reader would miss its first words.
 pub view Question() {
-  <section class="inquiry" class.speaking={sleuthing.open is not none}>
+  <section class="inquiry" class.speaking={sleuthing.open is not none or sleuthing.concluded is not none}>
     if sleuthing.open is not none {
       <header>
         <h2>"Inquiry"</h2>
@@ -25,6 +25,10 @@ pub view Question() {
 
       // The key has a reply told again when the same pick is made twice.
       if sleuthing.reply is some(reply) { <p class="reply" key={sleuthing.picks_made}>{reply}</p> }
+      if sleuthing.concluded is some(ended) {
+        <p class="conclusion">{ended.words(player.day)}</p>
+        <p>{ended.tally()}</p>
+      }
     </div>
     if sleuthing.open is not none and sleuthing.reply is none {
       <p class="advice">"Scrub back to find the cause, and press it on the print."</p>

@@ -7,6 +7,9 @@ pub var open: Inquiry? = none
 pub var reply: Text? = none
 pub var picks_made = 0
 
+// An inquiry that caught the astrologer, for as long as its trace is kept.
+pub var concluded: Inquiry? = none
+
 pub fn begin() {
   begun = Inquiry(player.day, player.time)
   tracing.clear()
@@ -20,7 +23,10 @@ pub fn pick(figure: Figure) {
   @reply = inquiry.reply(player.day, figure, going_on.pick(player.day, figure, player.time))
   @picks_made += 1
   @open = going_on
-  if going_on.latest == :astrologer { close() }
+  if going_on.latest == :astrologer {
+    close()
+    @concluded = going_on
+  }
 }
 
 pub fn close() {
@@ -33,6 +39,13 @@ task forget_inquiry {
   restart on player.seed
 
   @open = none
+}
+
+// Keeping the same trace again later mustn't bring the words back.
+task forget_conclusion {
+  run while @concluded is some(ended) and tracing.pinned != ended.began_with
+
+  @concluded = none
 }
 
 // A reply is about one moment, and mustn't be there still when someone comes back to it.

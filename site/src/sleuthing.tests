@@ -159,3 +159,81 @@ test "going back to a morning doesn't bring its inquiry back" {
   tab.back()
   expect tab.is_visible("Morning no. 1") and question(tab) == ""
 }
+
+const conclusion = "The astrologer started it. He only meant to help."
+
+fn status(tab: BrowserTab) -> List<Text> { tab.texts(css(".inquiry [role=status] p")) }
+
+fn solve_the_gamages(tab: BrowserTab) {
+  pick_at(tab, 2658, "The schoolboy")
+  pick_at(tab, 2538, "The wild piglet")
+  pick_at(tab, 342, "The Weerasinghes’ pot")
+  pick_at(tab, 257, "The astrologer")
+}
+
+test "catching the astrologer counts the wrong picks, and keeps the trace until Escape" {
+  set_time_limit(120s)
+  tab = start_inquiry(2800)
+  expect time_of(tab) == 2743 and question(tab) == "Who distracted the Gamages?"
+  pick_at(tab, 2658, "The schoolboy")
+  pick_at(tab, 2538, "The wild piglet")
+  pick_at(tab, 2378, "The Heraths’ pot")
+  expect reply(tab) == "Not the Heraths’ pot."
+  pick_at(tab, 342, "The Weerasinghes’ pot")
+  tab.click("The astrologer")
+  expect reply(tab) == go_earlier
+  pick_at(tab, 257, "The astrologer")
+  expect status(tab) == [conclusion, "1 wrong pick."] and time_of(tab) == 257
+  expect tab.is_visible("Why the Gamages miss it") and tab.texts(css(".step")) == ["2", "1"]
+  expect tab.count(css(".veil")) == 1 and tab.count(css(".thread")) == 2
+  tab.press("escape")
+  expect status(tab) == [] and tab.count(css(".thread")) == 0
+}
+
+test "the conclusion outlasts scrubbing and a glance at another pot, and goes for good with its trace" {
+  set_time_limit(120s)
+  tab = start_inquiry(2800)
+  solve_the_gamages(tab)
+  scrub(tab, 5400)
+  tab.hover("The Silvas’ pot")
+  tab.hover(css("h1"))
+  expect status(tab) == [conclusion, "No wrong picks."]
+  tab.click(each("Stop tracing", "The Gamages’ pot", "The Silvas’ pot", "Another morning"))
+  expect status(tab) == []
+  tab.press_in("The Gamages’ pot", "enter")
+  expect tab.is_visible("Why the Gamages miss it") and status(tab) == []
+}
+
+test "the hunt for the girl goes on in an inquiry, and picking one is never a wrong pick" {
+  set_time_limit(120s)
+  tab = start_inquiry(2800)
+  pick_at(tab, 2658, "Hiruni Weerasinghe")
+  expect tab.has_text(css(".notice"), "It’s too late to tell about Hiruni.") and reply(tab) == ""
+  tab.click("Kumari Gamage")
+  expect tab.is_visible("Kumari saw it.")
+  tab.press("escape")
+  expect not tab.is_visible("Kumari saw it.") and question(tab) == "Who distracted the Gamages?"
+  solve_the_gamages(tab)
+  expect status(tab) == [conclusion, "No wrong picks."]
+}
+
+test "starting again begins afresh, and giving up never says who started it" {
+  set_time_limit(120s)
+  tab = start_inquiry(2800)
+  pick_at(tab, 2658, "The postman")
+  tab.click("The schoolboy")
+  tab.click("Give up")
+  expect status(tab) == [] and tab.count(css(".step")) == 2
+  for _ in 0..2 {
+    scrub(tab, 2800)
+    tab.click("Who started it?")
+    expect status(tab) == ["Who distracted the Gamages?"]
+    solve_the_gamages(tab)
+    expect status(tab) == [conclusion, "No wrong picks."]
+  }
+
+  scrub(tab, 2800)
+  tab.click("Who started it?")
+  tab.click("Give up")
+  expect status(tab) == [] and tab.is_visible("Why the Gamages miss it")
+}

@@ -114,6 +114,14 @@ pub fn Inquiry.words(self, day: Morning) -> Text {
   }
 }
 
+pub fn Inquiry.tally(self) -> Text {
+  if @wrong_picks == 0 {
+    "No wrong picks."
+  } else {
+    "{@wrong_picks.with_noun("wrong pick", "wrong picks")}."
+  }
+}
+
 // A figure that's caught needs no reply, since the next question comes.
 pub fn reply(day: Morning, figure: Figure, verdict: Verdict) -> Text? {
   match verdict {

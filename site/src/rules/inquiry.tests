@@ -51,7 +51,8 @@ test "a wrong pick counts each time, and leaves the question as it was" {
     expect reply(day, figure, inquiry.pick(day, figure, 4674)) == "Not {called}."
   }
 
-  expect inquiry.wrong_picks == 4 and inquiry.words(day) == "Who distracted the Fernandos?"
+  expect inquiry.tally() == "4 wrong picks."
+    and inquiry.words(day) == "Who distracted the Fernandos?"
 }
 
 fn line_up(day: Morning, latest: Figure) -> Text {
