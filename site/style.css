@@ -264,6 +264,8 @@ h2 {
 /* These take turns in the same room, so that a pick moves nothing. */
 .reply, .inquiry .advice { min-height: 2lh; font-size: 1rem; line-height: 1.2 }
 .reply { color: var(--red); font-weight: bold }
+main:has(.speaking) .block { scroll-margin-top: 0.5rem }
+.narration.solved { min-height: 0 }
 .solved .inquest li { display: block }
 
 /* Beside the print, the story has no room to spare, so the button stands under the picture. */
@@ -365,6 +367,11 @@ dialog.prize {
   .solved .more { display: none }
 }
 
+/* The picture leaves room in the window for the timeline, a question and its reply. */
+@media (36rem <= width < 56rem) and (height >= 500px) {
+  main:has(.speaking) .sheet { max-height: calc(100svh - 13rem) }
+}
+
 @media (width < 36rem) {
   .sheet { height: 90vw }
   .block { width: 100%; height: 100% }
@@ -423,6 +430,20 @@ dialog.prize {
   .prize h2 { margin: 0; font-size: 1.5rem }
   .prize p { font-size: 0.95rem }
   .prize footer { grid-area: buttons; margin-top: 0.5rem }
+}
+
+/* An inquiry's words stand beside that picture, to be in sight with it. */
+@media (height < 500px) and (aspect-ratio >= 3 / 2) and (width >= 30rem) {
+  main:has(.speaking) {
+    position: relative;
+    grid-template:
+      "sheet inquiry"
+      "timeline timeline"
+      "notes title"
+      "footer footer" / minmax(0, 1fr) max(10rem, 24vw);
+  }
+
+  .inquiry.speaking { position: absolute; grid-area: inquiry; inset: 0 }
 }
 
 /* A short window that's narrow too, as a zoomed one is, has no room for two columns. */

@@ -85,6 +85,21 @@ test "the page holds together in any window of at least 320 by 200, with a mouse
   expect faults == []
 }
 
+test "it holds together during an inquiry too" {
+  set_time_limit(300s)
+  tab = open_following(1, 320, 200)
+  tab.click("Who started it?")
+  var faults = List<Text>()
+  for height in [200, 499, 500, 900] {
+    for width in [320, 479, 480, 576, 895, 896] {
+      tab.resize(width, height)
+      faults.append(layout_faults(tab).map(fault => "{width} by {height}: {fault}"))
+    }
+  }
+
+  expect faults == []
+}
+
 test "the prize doesn't scroll sideways in any small window" {
   set_time_limit(120s)
   tab = open_following(1, 390, 800, is_touch: false)

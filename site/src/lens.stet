@@ -94,6 +94,14 @@ task keep_on_screen {
   if @is_following and player.stops_made > 0 { Window.scroll_into_view("picture") }
 }
 
+// The button that began the inquiry has gone, and on a phone it was far below the picture.
+task turn_to_inquiry {
+  run while sleuthing.open is not none
+
+  Window.focus_match(".zoomable-frame", 0)
+  Window.scroll_to("picture")
+}
+
 // On a phone, the whole village is too small to make out a face.
 task begin_close_on_phones {
   (width, height) = Window.size()

@@ -395,3 +395,79 @@ test "a pinch with one finger resting on a suspect zooms, and picks nobody" {
   wait(1s)
   expect framing(tab)[2] > before[2] and reply(tab) == ""
 }
+
+// Each answer in morning 308's last chain, by its drawing, and the words that follow it.
+const trail: List<(Text, Text)> = [
+  ("[data-bystander=dancer] .person", "What upset the dancer?"),
+  ("[data-animal=piglet]", "Whose milk drew the wild piglet?"),
+  ("[data-family=herath] .hearth", "Who distracted the Heraths?"),
+  ("[data-bystander=aunt] .person", "What upset the visiting aunt?"),
+  ("[data-animal=goat]", "Whose milk drew the goat?"),
+  ("[data-family=ratnayake] .hearth", "Who distracted the Ratnayakes?"),
+  ("[data-bystander=headman] .person", "What upset the headman?"),
+  ("[data-animal=monitor]", "Whose milk drew the monitor lizard?"),
+  ("[data-family=perera] .hearth", "Who distracted the Pereras?"),
+  ("[data-bystander=kite_flier] .person", "What upset the schoolboy?"),
+  ("[data-animal=dog]", "Whose milk drew the dog?"),
+  ("[data-family=bandara] .hearth", "Who distracted the Bandaras?"),
+  ("[data-pot='0'] .person", ""),
+]
+
+// Unlike `tap`, this never scrolls, and goes by where a thing is drawn and not by its target.
+fn touch(tab: BrowserTab, box: BoundingBox) {
+  frame = picture(tab)
+  (x, y) = (box.x + box.width / 2.0 - frame.x, box.y + box.height / 2.0 - frame.y)
+  tab.finger_down(css(".zoomable-frame"), x, y)
+  tab.finger_up()
+  wait(1s)
+}
+
+// Whether the picture, the timeline and an inquiry's words are in the window, and clear of each
+// other.
+fn is_all_in_sight(tab: BrowserTab, width: Int, height: Int) -> Bool {
+  parts = tab.bounding_boxes(css(".zoomable-frame, .timeline, .inquiry :is(header, p)"))
+  parts.size >= 4 and parts.all(part => {
+    is_within(part, window(width, height)) and parts.count(other => other.overlaps(part)) == 1
+  })
+}
+
+test "on a phone, stepping back and touching the print solves a long chain, all in sight" {
+  set_time_limit(400s)
+  (width, height) = each((390, 800), (844, 390))
+  tab = open_following(308, width, height)
+  scrub(tab, 5400)
+  tab.tap("Who started it?")
+  wait(1s)
+  for (drawing, next) in trail {
+    while question(tab) != next {
+      expect time_of(tab) > 0 and is_all_in_sight(tab, width, height)
+      box = tab.bounding_box(css(drawing))
+      if is_within(box, picture(tab)) {
+        touch(tab, box)
+        if question(tab) == next { break }
+        expect reply(tab).ends_with("Go earlier.") and is_all_in_sight(tab, width, height)
+      }
+
+      tab.tap("Previous event")
+    }
+  }
+
+  expect tab.is_visible("No wrong picks.") and is_all_in_sight(tab, width, height)
+  expect tab.attribute("Follow closely", "aria-pressed") == "true"
+}
+
+test "on any screen, starting brings the picture, the timeline and a long reply into sight" {
+  set_time_limit(120s)
+  sizes = screens + [(800, 600)]
+  (width, height) = sizes[each(0..sizes.size)]
+  tab = open_following(1, width, height)
+  tab.click("Follow closely")
+  scrub(tab, 330)
+  tab.hover("Another morning")
+  tab.click("Who started it?")
+  wait(1s)
+  expect is_all_in_sight(tab, width, height) and tab.is_focused("The village")
+  tab.press_in("The astrologer", "enter")
+  expect reply(tab).ends_with("Go earlier.") and is_all_in_sight(tab, width, height)
+  expect not buttons(tab).any(button => button.overlaps(picture(tab)))
+}
