@@ -13,7 +13,10 @@ pub view Invitation() {
 
 // The status is there even when it's empty, or a screen reader would miss its first words.
 pub view Question() {
-  <section class="inquiry" class.speaking={sleuthing.open is not none or sleuthing.concluded is not none}>
+  <section
+    class="inquiry"
+    class.speaking={sleuthing.open is not none or sleuthing.concluded is not none}
+  >
     if sleuthing.open is not none {
       <header>
         <h2>"Inquiry"</h2>

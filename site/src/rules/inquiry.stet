@@ -24,6 +24,15 @@ pub type Inquiry {
 }
 
 pub fn Inquiry.new(day: Morning, time: Time) -> Inquiry {
+  claim result.latest == :pot(result.began_with) and result.solved == [] and result.wrong_picks == 0
+  claim if day.cue(0, time) < cues.spills {
+    result.began_with == plots.count - 1
+  } else {
+    every pot: Pot {
+      (pot <= result.began_with) == (day.cue(pot, time) >= cues.spills)
+    }
+  }
+
   spilled = story.pots_spilled(day, time)
   pot = if spilled == 0 { plots.count - 1 } else { spilled - 1 }
   Inquiry { began_with: pot, latest: :pot(pot) }
@@ -35,6 +44,18 @@ pub fn Inquiry.opens_at(self, day: Morning) -> Time {
 }
 
 pub fn Inquiry.pick(edit self, day: Morning, figure: Figure, time: Time) -> Verdict {
+  claim result == judge(day, old @latest, figure, time)
+  claim @began_with == old @began_with
+  claim @latest == if result == :caught { figure } else { old @latest }
+  claim @wrong_picks == old @wrong_picks + if result == :wrong { 1 } else { 0 }
+
+  // A mishap's sentence names its pot to blame, so it waits until that has been caught.
+  claim if result == :caught and old @latest is :animal(pot) {
+    @solved == old @solved + [Pot(pot)]
+  } else {
+    @solved == old @solved
+  }
+
   verdict = judge(day, @latest, figure, time)
   if verdict == :wrong { @wrong_picks += 1 }
   if verdict == :caught {
@@ -79,6 +100,16 @@ fn mishap(day: Morning, pot: LaterPot) -> Mishap {
 // All who can be picked. They're in alphabetical order, since the order of their pots would point
 // to the answer.
 pub fn Inquiry.suspects(self, day: Morning) -> List<Figure> {
+  // The list doesn't narrow the answer down, and can't leave it out.
+  claim every figure: Figure {
+    result.has(figure) == match @latest {
+      :pot(_) => figure is :bystander(_) | :astrologer
+      :bystander(_) => figure is :animal(_)
+      :animal(_) => figure is :pot(_)
+      :astrologer => false
+    }
+  }
+
   later = plots.count - 1
   figures: List<Figure> = match @latest {
     :pot(_) => List.filled_by(later, i => Figure.bystander(i + 1)) + [Figure.astrologer]
@@ -129,5 +160,98 @@ pub fn reply(day: Morning, figure: Figure, verdict: Verdict) -> Text? {
     :too_soon => "Yes, but catch them in the act. Go later."
     :too_late => "Yes, but catch them in the act. Go earlier."
     :caught => none
+  }
+}
+
+// The answers are the figures that the story blames, and a slip of timing is never a wrong pick.
+pub proof fn only_the_cause_is_right(day: Morning, effect: Figure, figure: Figure, time: Time) {
+  claim (judge(day, effect, figure, time) != :wrong) == match (effect, figure) {
+    (:pot(pot), :astrologer) => pot == 0
+    (:pot(pot), :bystander(other)) => pot == other
+    (:bystander(pot), :animal(other)) => pot == other
+    (:animal(pot), :pot(other)) => day.chain.cause(pot) == other
+    else => false
+  }
+}
+
+// This goes by what the print is told to show.
+spec fn is_in_the_act(day: Morning, figure: Figure, time: Time) -> Bool {
+  match figure {
+    :pot(pot) => cues.milk(day.cue(pot, time)) is :rising | :spilling
+    :animal(pot) => cues.animal(day.cue(pot, time)) is :alert | :dashing
+    :bystander(pot) => cues.bystander(day.cue(pot, time)) == :fallen
+      and cues.milk(day.cue(pot, time)) is :warming | :rising
+    :astrologer => cues.astrologer(day.cue(0, time)) is :hurrying | :warning
+      and cues.milk(day.cue(0, time)) is :warming | :rising
+  }
+}
+
+pub proof fn the_cause_is_caught_just_in_the_act(
+  day: Morning,
+  effect: Figure,
+  figure: Figure,
+  time: Time,
+) {
+  spec verdict = judge(day, effect, figure, time)
+  claim if verdict != :wrong { (verdict == :caught) == is_in_the_act(day, figure, time) }
+}
+
+pub proof fn a_reply_never_points_the_wrong_way(
+  day: Morning,
+  effect: Figure,
+  figure: Figure,
+  time: Time,
+  moment: Time,
+) {
+  spec verdict = judge(day, effect, figure, time)
+  claim if is_in_the_act(day, figure, moment) {
+    (if verdict == :too_soon { time < moment }) and (if verdict == :too_late { moment < time })
+  }
+}
+
+// The next three say that "Previous event" is enough. No question is asked before its answer's act,
+// a step back never passes over that act, and each answer is nearer to the astrologer.
+
+pub proof fn no_question_needs_a_step_forward(
+  day: Morning,
+  inquiry: Inquiry,
+  figure: Figure,
+  next: Figure,
+  time: Time,
+) {
+  claim if inquiry.opens_at(day) returns opening {
+    judge(day, :pot(inquiry.began_with), figure, opening) != :too_soon
+  }
+
+  claim if judge(day, inquiry.latest, figure, time) == :caught {
+    judge(day, figure, next, time) != :too_soon
+  }
+}
+
+pub proof fn a_step_back_never_passes_an_answer(
+  day: Morning,
+  effect: Figure,
+  figure: Figure,
+  time: Time,
+) {
+  require judge(day, effect, figure, time) == :too_late
+  claim if story.stop_before(day, time) returns stop {
+    0 <= stop < time and judge(day, effect, figure, stop) is :too_late | :caught
+  }
+}
+
+spec fn distance_back(figure: Figure) -> Int {
+  match figure {
+    :pot(pot) => 3 * pot + 3
+    :bystander(pot) => 3 * pot + 2
+    :animal(pot) => 3 * pot + 1
+    :astrologer => 0
+  }
+}
+
+pub proof fn every_trail_ends_at_the_astrologer(day: Morning, effect: Figure) {
+  claim match cause_of(day, effect) {
+    some(cause) => 0 <= distance_back(cause) < distance_back(effect)
+    none => effect == :astrologer
   }
 }

@@ -90,6 +90,9 @@ pub fn is_over(day: Morning, time: Time) -> Bool {
 
 // The moments at which the buttons for the previous and the next event stop.
 fn stops(day: Morning) -> List<Int> {
+  claim result.size == 4 * plots.count
+  claim every i, stop in result { stop == day.chain.spills_at(i / 4) + clause_cues[i % 4] + 12 }
+
   List
     .filled_by(plots.count, pot => sentence(day, pot))
     .flat_map(clauses => clauses.map(clause => clause.best_seen()))
@@ -100,5 +103,12 @@ pub fn stop_after(day: Morning, time: Time) -> Int {
 }
 
 pub fn stop_before(day: Morning, time: Time) -> Int {
+  claim 0 <= result and (result < time or time == 0)
+
+  // It passes over no line's stop.
+  claim every pot: Pot {
+    every cue in clause_cues { not (result < day.chain.spills_at(pot) + cue + 12 < time) }
+  }
+
   stops(day).last_where(stop => stop < time) else 0
 }

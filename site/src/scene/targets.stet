@@ -64,11 +64,7 @@ const sits = cues.laps + 6
 fn of_bystander(crossing: Crossing, cue: Cue) -> Area {
   ground = routes.bystander(crossing, cue)
   if cues.trips <= cue < sits { return standing(ground, 75.0, 140.0, 15.0) }
-  if sits <= cue < cues.turns_back {
-    standing(ground, 60.0, 88.0, 15.0)
-  } else {
-    upright(ground)
-  }
+  if sits <= cue < cues.turns_back { standing(ground, 60.0, 88.0, 15.0) } else { upright(ground) }
 }
 
 fn upright(ground: Point) -> Area { standing(ground, 50.0, 120.0, 15.0) }
