@@ -27,6 +27,20 @@ const cases = [
       for (const name of ["Kumari Gamage", "Back to the village"]) await press(name);
     },
   },
+  {
+    seed: 1,
+    stride: 173,
+    shows: "main:has(.question):has(.thread):has([aria-label='The egg lady']):not(:has(.reply))",
+    steps: async () => {
+      await press("Who started it?");
+      const picks = { "The egg lady": 4674, "The peacock": 4554, "The Bandaras’ pot": 4382 };
+      for (const [name, time] of Object.entries(picks)) await scrub(time).then(() => press(name));
+
+      // This is at a moment that's compared, and its reply mustn't be there on coming back.
+      await scrub(173 * 20);
+      await press("The carter");
+    },
+  },
 ];
 
 // Goes to each moment by way of the ones that are `approach` seconds from it. The first visit is

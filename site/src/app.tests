@@ -118,6 +118,11 @@ test "pressing things at random doesn't break the page" {
   open_still("/?seed=-3").run_random_steps(40)
 }
 
+test "pressing things at random doesn't break an inquiry" {
+  set_time_limit(120s)
+  helpers.start_inquiry(800).run_random_steps(40)
+}
+
 test "the paper reaches the bottom of a screen that's taller than what's on the page" {
   (width, height) = each((820, 1180), (1024, 1366), (390, 1400), (1920, 1080))
   tab = open_still()

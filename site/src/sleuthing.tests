@@ -26,6 +26,10 @@ test "an inquiry is into the morning's last family until a pot has gone, and sto
   expect question(tab) == "Who distracted the {family}?"
 }
 
+test "the status is there before the first question, so that a screen reader is told of it" {
+  expect open_still().count(css(".inquiry [role=status]")) == 1
+}
+
 fn names_an_answer(tab: BrowserTab) -> Bool {
   ["egg lady", "peacock", "Bandaras"].any(answer => tab.has_text(css("main"), answer))
 }
