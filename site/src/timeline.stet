@@ -3,6 +3,7 @@
 import icons { Icon }
 import ./player
 import ./rules/clock { Time }
+import ./rules/labels
 import ./rules/plots
 import ./scene/carve { wobble }
 import ./scene/point { tenths }
@@ -46,7 +47,7 @@ pub view Timeline() {
       <input
         type="range"
         aria-label="Time of morning"
-        aria-valuetext="{clock.reading(player.time)} a.m."
+        aria-valuetext={labels.of_moment(player.day, player.time)}
         min="0"
         max={clock.end}
         value={Int(player.time)}

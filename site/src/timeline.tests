@@ -1,4 +1,4 @@
-import test_tabs { css, open_blank_tab, open_tab, wait }
+import test_tabs { BrowserTab, css, open_blank_tab, open_tab, wait }
 import ./helpers { open_still, scrub, time_of }
 
 with test_tabs
@@ -63,4 +63,19 @@ test "the froth stays under a pointer that drags it" {
   tab.point_at("Time of morning", inset + trough.width * 0.1, 30.0)
   tab.pointer_up()
   expect (time_of(tab) - 540).abs() < 15
+}
+
+fn spoken_at(tab: BrowserTab, time: Int) -> Text {
+  scrub(tab, time)
+  tab.attribute("Time of morning", "aria-valuetext") else panic("the slider has no words")
+}
+
+test "a screen reader gets a pot's label while its milk rises or pours, and otherwise the time" {
+  tab = open_still()
+  expect spoken_at(tab, 0) == "6:30 a.m." and spoken_at(tab, 5400) == "8:00 a.m."
+  expect spoken_at(tab, 260) == "6:34 a.m.: the Weerasinghes, thanks to the astrologer"
+  expect spoken_at(tab, 4676) == "7:47 a.m."
+  expect spoken_at(tab, 4677) == "7:47 a.m.: the Fernandos, thanks to a peacock and the egg lady"
+  expect spoken_at(tab, 4816) == "7:50 a.m.: the Fernandos, thanks to a peacock and the egg lady"
+  expect spoken_at(tab, 4817) == "7:50 a.m."
 }
