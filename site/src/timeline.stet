@@ -8,6 +8,7 @@ import ./rules/plots
 import ./scene/carve { wobble }
 import ./scene/point { tenths }
 import ./scene/timing { sway }
+import ./sleuthing
 import ./tracing
 
 const arrow_step = 10
@@ -47,7 +48,7 @@ pub view Timeline() {
       <input
         type="range"
         aria-label="Time of morning"
-        aria-valuetext={labels.of_moment(player.day, player.time)}
+        aria-valuetext={labels.of_moment(player.day, player.time, sleuthing.open)}
         min="0"
         max={clock.end}
         value={Int(player.time)}

@@ -1,5 +1,5 @@
 import test_tabs { BrowserTab, css, open_blank_tab, open_tab, wait }
-import ./helpers { open_still, scrub, time_of }
+import ./helpers { open_still, pick_at, scrub, start_inquiry, time_of }
 
 with test_tabs
 
@@ -78,4 +78,17 @@ test "a screen reader gets a pot's label while its milk rises or pours, and othe
   expect spoken_at(tab, 4677) == "7:47 a.m.: the Fernandos, thanks to a peacock and the egg lady"
   expect spoken_at(tab, 4816) == "7:50 a.m.: the Fernandos, thanks to a peacock and the egg lady"
   expect spoken_at(tab, 4817) == "7:50 a.m."
+}
+
+test "an inquiry keeps its answers from a screen reader until they're caught, or it's given up" {
+  set_time_limit(120s)
+  tab = start_inquiry(5400)
+  expect spoken_at(tab, 4759) == "7:49 a.m.: the Fernandos"
+  pick_at(tab, 4674, "The egg lady")
+  expect spoken_at(tab, 4759) == "7:49 a.m.: the Fernandos"
+  pick_at(tab, 4554, "The peacock")
+  expect spoken_at(tab, 4759) == "7:49 a.m.: the Fernandos, thanks to a peacock and the egg lady"
+  expect spoken_at(tab, 330) == "6:35 a.m.: the Weerasinghes"
+  tab.click("Give up")
+  expect spoken_at(tab, 330) == "6:35 a.m.: the Weerasinghes, thanks to the astrologer"
 }

@@ -66,6 +66,12 @@ pub fn Inquiry.pick(edit self, day: Morning, figure: Figure, time: Time) -> Verd
   verdict
 }
 
+// Whether both the bystander and the animal have been caught. The first pot has neither, and
+// catching its astrologer ends the inquiry.
+pub fn Inquiry.has_culprits_of(self, pot: Pot) -> Bool {
+  @solved.has(pot) or (@latest is :animal(caught) and caught == pot)
+}
+
 // Judges a pick of `figure` as what set off `effect`.
 fn judge(day: Morning, effect: Figure, figure: Figure, time: Time) -> Verdict {
   if cause_of(day, effect) != figure { return :wrong }

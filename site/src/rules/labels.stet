@@ -2,6 +2,7 @@
 import ./chain { Pot }
 import ./clock { Time }
 import ./cues
+import ./inquiry { Inquiry }
 import ./morning { Morning }
 import ./plots
 import ./story
@@ -13,14 +14,18 @@ fn culprits(day: Morning, pot: Pot) -> Text {
   "{mishap.animal.called} and {mishap.bystander.called}"
 }
 
-fn label(day: Morning, pot: Pot, time: Time) -> Text {
-  "{time_of_day(time)}: the {story.family_name(day, pot)}, thanks to {culprits(day, pot)}"
+// While an inquiry is open, only culprits who have been caught are named. Naming those off its
+// chain would single out the rest.
+fn label(day: Morning, pot: Pot, time: Time, open: Inquiry?) -> Text {
+  whose = "{time_of_day(time)}: the {story.family_name(day, pot)}"
+  if open is some(going_on) and not going_on.has_culprits_of(pot) { return whose }
+  "{whose}, thanks to {culprits(day, pot)}"
 }
 
 // What a screen reader is told while the froth is at this time.
-pub fn of_moment(day: Morning, time: Time) -> Text {
+pub fn of_moment(day: Morning, time: Time, open: Inquiry?) -> Text {
   for pot in 0..plots.count {
-    if cues.milk(day.cue(pot, time)) is :rising | :spilling { return label(day, pot, time) }
+    if cues.milk(day.cue(pot, time)) is :rising | :spilling { return label(day, pot, time, open) }
   }
 
   time_of_day(time)
