@@ -160,6 +160,19 @@ button:where(:not(.plain)):hover { background: var(--straw) }
 .trough input::-webkit-slider-thumb { appearance: none; width: var(--thumb); height: 60px }
 .trough input::-moz-range-thumb { width: var(--thumb); height: 60px; border: 0 }
 
+/* A press goes through the tip to whatever is under it. */
+.pot-tip { padding: 0; border: 0; box-shadow: none; pointer-events: none }
+
+.pot-tip p {
+  max-width: none;
+  padding: 0 0.5rem;
+  background: var(--straw);
+  color: var(--black);
+  border: 2px solid var(--black);
+  font-size: 0.9rem;
+  line-height: 1.25;
+}
+
 /* The story */
 
 aside { grid-area: notes; display: flex; flex-direction: column; gap: 0.75rem; min-height: 0 }

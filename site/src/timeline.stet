@@ -2,6 +2,7 @@
 // of froth can be dragged by mouse, finger or keyboard.
 import icons { Icon }
 import ./player
+import ./pot_tip { PotTip }
 import ./rules/clock { Time }
 import ./rules/labels
 import ./rules/plots
@@ -43,7 +44,12 @@ pub view Timeline() {
       </button>
       <span class="clock">"{clock.reading(player.time)}" <small>" a.m."</small></span>
     </div>
-    <div class="trough">
+    <div
+      class="trough"
+      on.pointerenter={pot_tip.point(event)}
+      on.pointermove={pot_tip.point(event)}
+      on.pointerleave={pot_tip.leave()}
+    >
       <Trough/>
       <input
         type="range"
@@ -57,6 +63,7 @@ pub view Timeline() {
         on.keydown.left.prevent={player.seek(player.time - arrow_step)}
         on.keydown.right.prevent={player.seek(player.time + arrow_step)}
       />
+      <PotTip/>
     </div>
   </div>
 }
@@ -70,6 +77,8 @@ view Trough() {
     for pot in 0..plots.count {
       spills_at = player.day.chain.spills_at(pot)
       <svg class="marker" x={percent(spills_at)} y="34">
+        // This is what can be pointed at, and has room for the froth.
+        <rect class="line unlined" data-room={pot} x="-14" y="-19" width="28" height="31"/>
         if tracing.pots.has(pot) { <circle class="yellow traced" cy="-4" r="19"/> }
         <path class="orange" d="M-8-7C-19 2-10 11 0 11S19 2 8-7l2-3h-20Z"/>
         if player.time >= spills_at {

@@ -22,6 +22,11 @@ fn label(day: Morning, pot: Pot, time: Time, open: Inquiry?) -> Text {
   "{whose}, thanks to {culprits(day, pot)}"
 }
 
+// What a pot's tip says.
+pub fn of_pot(day: Morning, pot: Pot, open: Inquiry?) -> Text {
+  label(day, pot, day.chain.spills_at(pot), open)
+}
+
 // What a screen reader is told while the froth is at this time.
 pub fn of_moment(day: Morning, time: Time, open: Inquiry?) -> Text {
   for pot in 0..plots.count {

@@ -1,0 +1,53 @@
+// The tip for a pot on the timeline. The slider lies over the pots and takes all of the pointer's
+// events, so which one is pointed at is worked out from where they're drawn.
+import page
+import widgets/floating { Placement }
+import ./player
+import ./rules/chain { Pot }
+import ./rules/labels
+import ./rules/plots
+import ./scene/area { Area }
+import ./scene/point { Point }
+import ./sleuthing
+
+const above = Placement { side: :top, align: :center, gap: 0 }
+
+// These are in pixels of the window. There's only a pointer while it's over the trough.
+var pointer: Point? = none
+var rooms: List<Area> = []
+
+pub fn point(event: PointerEvent) {
+  @pointer = if event.touch { none } else { Point(event.client_x, event.client_y) }
+}
+
+pub fn leave() { @pointer = none }
+
+fn room_selector(pot: Pot) -> Text { "[data-room='{pot}']" }
+
+fn measure(pot: Pot) -> Area {
+  box = page.rect(room_selector(pot)) else panic("every pot is always drawn")
+  Area(Point(box.x, box.y), Point(box.x + box.width, box.y + box.height))
+}
+
+// Scrolling, resizing or another morning can move the pots under a pointer that's at rest.
+task measure_rooms {
+  run while @pointer is not none
+  restart on player.seed
+
+  await page.watch_rect(".trough", _ => @rooms = List.filled_by(plots.count, pot => measure(pot)))
+}
+
+pub view PotTip() {
+  spot = @pointer else return
+  pot = area.nearest_holding(@rooms, spot) else return
+
+  <floating.Panel
+    key={pot}
+    id="pot-tip"
+    popup_class="pot-tip"
+    anchor={:element(room_selector(pot))}
+    placement={above}
+  >
+    <p role="tooltip">{labels.of_pot(player.day, pot, sleuthing.open)}</p>
+  </floating.Panel>
+}
