@@ -163,6 +163,7 @@ button:where(:not(.plain)):hover { background: var(--straw) }
 /* A press goes through the tip to whatever is under it. */
 .pot-tip { padding: 0; border: 0; box-shadow: none; pointer-events: none }
 
+/* One line has to fit between a pot and the picture, on a phone that's on its side. */
 .pot-tip p {
   max-width: none;
   padding: 0 0.5rem;
@@ -172,6 +173,9 @@ button:where(:not(.plain)):hover { background: var(--straw) }
   font-size: 0.9rem;
   line-height: 1.25;
 }
+
+/* Otherwise a button that has the focus would show a second tip. */
+main:has(.pot-tip) .floating-panel:not(.pot-tip) { visibility: hidden }
 
 /* The story */
 

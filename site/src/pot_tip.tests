@@ -1,5 +1,5 @@
 import test_tabs { BoundingBox, BrowserTab, css, open_tab, role, wait }
-import ./helpers { open_still, scrub, time_of }
+import ./helpers { is_within, open_following, open_still, scrub, time_of, window }
 import ./rules/morning { Morning }
 
 with test_tabs
@@ -136,7 +136,7 @@ test "a tip goes if its pot moves away from a pointer that's at rest" {
 test "a finger moves the froth, and gets no tip" {
   set_time_limit(120s)
   (width, height) = each((390, 800), (844, 390))
-  tab = helpers.open_following(1, width, height)
+  tab = open_following(1, width, height)
   for pot in [0, 8, 11] {
     spot = middle_of(tab, pot)
     tab.finger_down("Time of morning", spot.x, spot.y)
@@ -158,4 +158,69 @@ test "in an inquiry, a tip only names those who have been caught" {
   expect tips_on(tab, 11) == [fernandos] and tips_on(tab, 8) == ["7:29 a.m.: the Pereras"]
   tab.press_in("Give up", "enter")
   expect tips(tab) == [pereras]
+}
+
+test "a button's tip gives way to a pot's, whichever came first" {
+  set_time_limit(120s)
+  tab = open_still()
+  tab.press("tab")
+  wait(1s)
+  expect tips(tab) == ["Next event L"]
+  expect tips_on(tab, 11) == [fernandos]
+  tab.press("shift+tab")
+  wait(1s)
+  expect tab.is_focused("Play") and tips(tab) == [fernandos]
+  tab.hover("Previous event")
+  wait(1s)
+  expect tips(tab) == ["Previous event J"]
+}
+
+fn check_place(tab: BrowserTab, pot: Int, width: Int, height: Int) {
+  expect tips_on(tab, pot).size == 1
+  (tip, box) = (tab.bounding_box(role(:tooltip)), drawn(tab, pot))
+  expect is_within(tip, window(width, height)) and not tab.overflows_horizontally(css("html"))
+  expect not tab.overflows_horizontally(role(:tooltip))
+
+  // It's just above the pot or just below it.
+  expect tip.x <= box.x and box.x + box.width <= tip.x + tip.width and not tip.overlaps(box)
+  expect max(box.y - tip.y - tip.height, tip.y - box.y - box.height) < 12.0
+}
+
+test "a tip is close to its pot and wholly in the window, and nothing scrolls sideways" {
+  set_time_limit(180s)
+  (width, height) = each((390, 800), (844, 390), (320, 200), (1280, 800))
+  tab = open_following(1, width, height, is_touch: false)
+  tab.hover("Time of morning")
+  for pot in [0, 8, 11] { check_place(tab, pot, width, height) }
+}
+
+test "a tip goes below its pot when the timeline is at the top of the window" {
+  set_time_limit(120s)
+  tab = open_following(1, 320, 200, is_touch: false)
+  tab.scroll_by("Time of morning", 0.0, 0.0)
+  tab.scroll_by("Time of morning", 0.0, tab.bounding_box("Time of morning").y)
+  wait(1s)
+  check_place(tab, 8, 320, 200)
+  expect tab.bounding_box(role(:tooltip)).y > drawn(tab, 8).y
+}
+
+test "in an inquiry, no tip lies over the picture or the question" {
+  set_time_limit(180s)
+  (width, height) = each((320, 568), (390, 800), (568, 320), (844, 390), (800, 600), (1366, 640))
+  tab = open_following(1, width, height, is_touch: false)
+
+  // The ninth pot has a long label, once its culprits are caught.
+  scrub(tab, 3600)
+  tab.click("Who started it?")
+  scrub(tab, 3400)
+  tab.press_in("Somebody’s uncle", "enter")
+  scrub(tab, 3300)
+  tab.press_in("The monitor lizard", "enter")
+  wait(1s)
+  expect tips_on(tab, 8) == [pereras]
+  for pot in [0, 8, 11] {
+    check_place(tab, pot, width, height)
+    tip = tab.bounding_box(role(:tooltip))
+    expect not tab.bounding_boxes(css(".zoomable-frame, .inquiry")).any(part => part.overlaps(tip))
+  }
 }
