@@ -24,17 +24,23 @@ pub fn leave() { @pointer = none }
 
 fn room_selector(pot: Pot) -> Text { "[data-room='{pot}']" }
 
-fn measure(pot: Pot) -> Area {
-  box = page.rect(room_selector(pot)) else panic("every pot is always drawn")
-  Area(Point(box.x, box.y), Point(box.x + box.width, box.y + box.height))
+fn measure_rooms() {
+  @rooms = List.filled_by(plots.count, pot => {
+    box = page.rect(room_selector(pot)) else panic("every pot is always drawn")
+    Area(Point(box.x, box.y), Point(box.x + box.width, box.y + box.height))
+  })
 }
 
 // Scrolling, resizing or another morning can move the pots under a pointer that's at rest.
-task measure_rooms {
+task watch_rooms {
   run while @pointer is not none
   restart on player.seed
 
-  await page.watch_rect(".trough", _ => @rooms = List.filled_by(plots.count, pot => measure(pot)))
+  measure_rooms()
+
+  // Another morning's pots aren't in their places until the next frame.
+  _ = await Window.next_frame()
+  await page.watch_rect(".trough", _ => measure_rooms())
 }
 
 pub view PotTip() {

@@ -133,6 +133,20 @@ test "a tip goes if its pot moves away from a pointer that's at rest" {
   expect tips(tab) == []
 }
 
+test "it goes too if another morning moves its pot away" {
+  set_time_limit(120s)
+  tab = open_still()
+  before = List.filled_by(12, pot => middle_of(tab, pot))
+  tab.click("Another morning")
+  shifts = List.filled_by(12, pot => middle_of(tab, pot).x - before[pot].x)
+  pot = shifts.find_where(shift => shift.abs() > 2.5) else panic("no pot has moved far")
+  leading_edge = Point(if shifts[pot] > 0.0 { 13.0 } else { -13.0 }, 0.0)
+  expect tips_at(tab, middle_of(tab, pot) + leading_edge).size == 1
+  tab.back()
+  wait(1s)
+  expect tab.is_visible("Morning no. 1") and tips(tab) == []
+}
+
 test "a finger moves the froth, and gets no tip" {
   set_time_limit(120s)
   (width, height) = each((390, 800), (844, 390))
