@@ -22,9 +22,12 @@ pub type Inquiry {
   pub readonly solved: List<Pot> = [],
   pub readonly wrong_picks: Int = 0,
 }
+  // The trail never comes back to a mishap that's solved.
+  claim every pot in @solved { distance_back(@latest) <= 3 * pot }
 
 pub fn Inquiry.new(day: Morning, time: Time) -> Inquiry {
   claim result.latest == :pot(result.began_with) and result.solved == [] and result.wrong_picks == 0
+  claim every pot: Pot { not result.has_culprits_of(pot) }
   claim if day.cue(0, time) < cues.spills {
     result.began_with == plots.count - 1
   } else {
@@ -54,6 +57,13 @@ pub fn Inquiry.pick(edit self, day: Morning, figure: Figure, time: Time) -> Verd
     @solved == old @solved + [Pot(pot)]
   } else {
     @solved == old @solved
+  }
+
+  // Only catching a pot's animal gives its label its culprits, and they're never taken back.
+  claim every pot: Pot {
+    @has_culprits_of(pot)
+      == ((old self).has_culprits_of(pot)
+        or (result == :caught and figure is :animal(caught) and caught == pot))
   }
 
   verdict = judge(day, @latest, figure, time)
@@ -259,5 +269,16 @@ pub proof fn every_trail_ends_at_the_astrologer(day: Morning, effect: Figure) {
   claim match cause_of(day, effect) {
     some(cause) => 0 <= distance_back(cause) < distance_back(effect)
     none => effect == :astrologer
+  }
+}
+
+// Every answer that's still to come is nearer to the astrologer than the latest, so no label names
+// it.
+pub proof fn no_label_names_an_answer_to_come(inquiry: Inquiry, answer: Figure) {
+  require distance_back(answer) < distance_back(inquiry.latest)
+  claim match answer {
+    :bystander(pot) | :animal(pot) => not inquiry.has_culprits_of(pot)
+    :astrologer => not inquiry.has_culprits_of(0)
+    :pot(_) => true
   }
 }
