@@ -38,3 +38,36 @@ I found three bugs, all in the inquiry, and none in the timeline's labels. No ot
 
 - **Should a girl take a press on a bystander who's drawn in front of her?** In morning 8 at 2176, about an eighth of what can be seen of the tumbling postman picks Dilini Fernando. It isn't a wrong pick, but it doesn't catch him. Most of the 25 mornings have such a spot.
 - **May a tip cover the picture in a small sideways window?** README.md names this gap. At 450 by 300, the ninth pot's tip in morning 1 hides the picture's foot and half of a zoom button, until the pointer moves off.
+
+## 2027-01-08, of 62aba55
+
+The code is the same as in the review above, so I looked at the rest of the page: traces, the hunt for the girl, and going from one morning to another. I drove the built site in Chromium, with a mouse, keys and touch.
+
+- I pointed at pots in eight upright windows, and pressed or looked under a trace's sign in eleven windows. I checked the room left for a trace, with both hints and an inquiry's conclusion showing, in eleven.
+- I found the girl in 40 mornings. I tried a double click on her where the prize's buttons open under the pointer, Space and Enter on her, and Back and Forward around the prize.
+- Ten mornings that were reached by "Another morning", after a trace, a hint and sometimes an inquiry, had the same markup as when loaded afresh. In one, I measured the pixels of a moment reached by scrubbing back and by playing, and they differed too faintly to see.
+- 1,100 random presses, keys, drags and scrolls on five screens gave no error, and left no trace stuck. The page didn't pile up elements or listeners over 400 traces and 60 mornings, and a whole morning played in 90 seconds.
+- I also tried high contrast, a larger default font, less motion, leaving the page and coming back, and focusing a pot that's outside the picture, as a screen reader might.
+
+I found two more bugs, both in traces. I didn't try bugs 1 to 3 again. No other browser or real screen reader was tried.
+
+### Bugs
+
+**4. In a tall window, pointing at a pot can make the whole picture flash.**
+
+- *Input:* morning 1 at 1080 by 1800, which is an upright monitor, with a mouse and scroll bars that take up room. Go to 5400, and rest the pointer on the right side of the Fernandos' pot, at (913, 316) in the window.
+- *Right answer:* the Fernandos' trace shows, and stays while the pointer is still. SPEC.md says that pointing at a pot traces its chain.
+- *What it did:* the trace, its veil and the page's scroll bar went on and off, and the picture shook sideways. The trace came or went 155 times in ten seconds, and didn't settle. It can't be read, and so large and fast a flash could harm someone who's sensitive to flashing.
+- About the right third of that pot does it. So it does at 960 by 1300, which is half of a large monitor, at (810, 296). In that window, two of morning 308's pots do it too. I also saw it at 1200 by 1800, 900 by 1400, 768 by 1200 and 600 by 1300, but not in the two windows where the page already had a scroll bar.
+
+**5. Pressing "More of the trace below" jumps the morning to another time.**
+
+- *Input:* morning 1 at 1366 by 650. Go to 5400, press the Kandiahs' pot, and then press the middle of the sign, which has an arrow and looks like a button.
+- *Right answer:* more of the trace, or nothing. The time stays at 8:00, since the press wasn't on the timeline or on any line that can be seen.
+- *What it did:* the morning jumped to 7:22 (3162), as if the line that's hidden behind the sign had been pressed.
+- By touch at 390 by 800, keep the Heraths' trace at 2366 and tap the sign. The morning jumps to 1059.
+- At 844 by 390 the sign lies over the timeline. A tap on it at (380, 372) jumps from 2366 to 1238. So does swiping up from there to see the rest, and the page doesn't scroll. At 320 by 568 it lies over Play and "Next event", and a tap on its left end sets the morning playing.
+
+### For the owner to decide
+
+- **Should J, K and L work with a Sinhala or Tamil keyboard?** The L key did nothing when I had it send a Sinhala letter. The buttons do the same jobs.
