@@ -1,5 +1,6 @@
 // Opens the built site in Chromium, for the scripts beside this file. They check what a page test
-// can't ask about: the colors on the screen, the whole of the markup at once, and a moving picture.
+// can't ask about: the colors on the screen, the whole of the markup at once, a moving picture, and
+// scroll bars that take up room.
 import { spawn } from "node:child_process";
 import { once } from "node:events";
 import { mkdtemp, readFile, rm } from "node:fs/promises";
@@ -68,6 +69,12 @@ async function settleIn() {
   window.all = selector => [...document.querySelectorAll(selector)];
   window.nextFrame = () => new Promise(requestAnimationFrame);
   window.slider = () => all("[aria-label='Time of morning']")[0];
+  window.boxOf = selector => all(selector)[0].getBoundingClientRect().toJSON();
+
+  // Scrolling, hovering and the page's observers each answer a frame after the last.
+  window.settle = async () => {
+    for (let frame = 0; frame < 4; frame++) await nextFrame();
+  };
 
   window.press = async name => {
     const isNamed = button => (button.ariaLabel ?? button.textContent) === name;
@@ -101,9 +108,13 @@ export async function withTab(steps) {
     const { targetId } = await browser.send("Target.createTarget", { url: "about:blank" });
     const { sessionId } = await browser.send("Target.attachToTarget", { targetId, flatten: true });
     const send = (method, params) => browser.send(method, params, sessionId);
-    const screen = { width: 1600, height: 1000, deviceScaleFactor: 1, mobile: false };
-    await send("Emulation.setDeviceMetricsOverride", screen);
+    await resize(1600, 1000);
     await send("Page.enable");
+
+    async function resize(width, height) {
+      const screen = { width, height, deviceScaleFactor: 1, mobile: false };
+      await send("Emulation.setDeviceMetricsOverride", screen);
+    }
 
     // Calls a function in the page, where it can't see any of the script's own names.
     async function run(code, ...values) {
@@ -147,7 +158,13 @@ export async function withTab(steps) {
       for (const type of ["keyDown", "keyUp"]) await send("Input.dispatchKeyEvent", { type, ...key });
     }
 
-    await steps({ run, open, photograph, pressTab });
+    // This is a real mouse, which stays where it's put while the page changes under it.
+    async function pointAt(x, y) {
+      await send("Input.dispatchMouseEvent", { type: "mouseMoved", x, y });
+      await run(() => settle());
+    }
+
+    await steps({ run, open, resize, photograph, pressTab, pointAt });
   } finally {
     await browser.stop();
     server.close();
