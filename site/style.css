@@ -57,6 +57,8 @@ main > footer {
   gap: 0.5rem;
 }
 
+.foothold { display: none; position: absolute; width: 1px; height: 100dvh; visibility: hidden }
+
 .edition { font-size: 0.9rem; font-style: italic; overflow-wrap: anywhere }
 
 button:where(:not(.plain)) {
@@ -281,7 +283,7 @@ h2 {
 /* These take turns in the same room, so that a pick moves nothing. */
 .reply, .inquiry .advice { min-height: 2lh; font-size: 1rem; line-height: 1.2 }
 .reply { color: var(--red); font-weight: bold }
-main:has(.speaking) .block { scroll-margin-top: 0.5rem }
+main.inquired .block { scroll-margin-top: 0.5rem }
 .narration.solved { min-height: 0 }
 .solved .inquest li { display: block }
 
@@ -376,8 +378,13 @@ dialog.prize {
   .narration > .sentence { font-size: 1.05rem }
 }
 
-/* Where the page scrolls in place of the trace, all of the trace can be below the window. */
+/* Here the page scrolls in place of the trace, so a trace changes the page's length. */
 @media (width < 56rem), (orientation: portrait), (height < 500px) {
+  /* Neither a scroll bar nor the end of the page may move the picture when it does. */
+  html { scrollbar-gutter: stable }
+  .foothold { display: block }
+
+  /* All of the trace can be below the window. */
   .more { position: fixed; left: 50%; translate: -50% }
 
   /* In an inquiry it would lie over the timeline or the reply. */
@@ -386,7 +393,7 @@ dialog.prize {
 
 /* The picture leaves room in the window for the timeline, a question and its reply. */
 @media (36rem <= width < 56rem) and (height >= 500px) {
-  main:has(.speaking) .sheet { max-height: calc(100svh - 13rem) }
+  main.inquired .sheet { max-height: calc(100svh - 13rem) }
 }
 
 @media (width < 36rem) {
@@ -451,7 +458,7 @@ dialog.prize {
 
 /* An inquiry's words stand beside that picture, to be in sight with it. */
 @media (height < 500px) and (aspect-ratio >= 3 / 2) and (width >= 30rem) {
-  main:has(.speaking) {
+  main.inquired {
     position: relative;
     grid-template:
       "sheet inquiry"
@@ -461,6 +468,7 @@ dialog.prize {
   }
 
   .inquiry.speaking { position: absolute; grid-area: inquiry; inset: 0 }
+  main.inquired:not(:has(.speaking)) .invitation { position: absolute; grid-area: inquiry; place-self: center }
 }
 
 /* A short window that's narrow too, as a zoomed one is, has no room for two columns. */

@@ -72,6 +72,8 @@ await withTab(async tab => {
   const faults = [];
   for (const [width, height] of windows) {
     await tab.resize(width, height);
+
+    // This reloads a page that was scrolled down, and it mustn't go back there when a trace comes.
     await tab.open(1);
 
     // The hints leave a trace the least room.

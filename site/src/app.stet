@@ -1,12 +1,14 @@
 import icons { Icon }
 import widgets/shortcuts { Command }
 import widgets/tooltips
+import ./foothold { Foothold }
 import ./lens { Lens }
 import ./narration { Narration }
 import ./player
 import ./prize { Notice, Prize }
 import ./question { Invitation, Question }
 import ./search
+import ./sleuthing
 import ./timeline { Timeline }
 import ./tracing
 
@@ -32,6 +34,7 @@ view Page() {
   var keys = shortcuts.Listener()
 
   <main
+    class.inquired={sleuthing.has_inquired}
     on.keydown={
       if event.key == "Tab" { lens.bound_tab() }
       if @keys.press(event, commands) is some(shortcut) { run(shortcut) }
@@ -55,6 +58,7 @@ view Page() {
       <button on.click={player.shuffle()}><Icon name={icons.shuffle}/>"Another morning"</button>
     </footer>
     if search.is_prize_open { <Prize/> }
+    <Foothold/>
     <tooltips.Tooltips/>
   </main>
 }

@@ -10,11 +10,16 @@ pub var picks_made = 0
 // An inquiry that caught the astrologer, for as long as its trace is kept.
 pub var concluded: Inquiry? = none
 
+// In a small window the picture gives up room to an inquiry's words. Those go as a trace comes or
+// goes, which mustn't resize the picture, so the room is kept for the rest of the morning.
+pub var has_inquired = false
+
 pub fn begin() {
   begun = Inquiry(player.day, player.time)
   tracing.clear()
   player.stop_at(begun.opens_at(player.day))
   @open = begun
+  @has_inquired = true
 }
 
 pub fn pick(figure: Figure) {
@@ -39,6 +44,7 @@ task forget_inquiry {
   restart on player.seed
 
   @open = none
+  @has_inquired = false
 }
 
 // Keeping the same trace again later mustn't bring the words back.
