@@ -54,6 +54,15 @@ pub fn is_within(inner: BoundingBox, outer: BoundingBox) -> Bool {
     and outer.y <= inner.y <= outer.y + outer.height - inner.height
 }
 
+// Whether the picture, the timeline and an inquiry's words are in the window, and clear of each
+// other.
+pub fn is_all_in_sight(tab: BrowserTab, width: Int, height: Int) -> Bool {
+  parts = tab.bounding_boxes(css(".zoomable-frame, .timeline, .inquiry :is(header, p)"))
+  parts.size >= 4 and parts.all(part => {
+    is_within(part, window(width, height)) and parts.count(other => other.overlaps(part)) == 1
+  })
+}
+
 // Where the print lies in its frame, and how large, however far the page has scrolled.
 pub fn framing(tab: BrowserTab) -> List<F64> {
   (print, frame) = (tab.bounding_box(css(".layers")), picture(tab))

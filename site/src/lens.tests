@@ -1,6 +1,7 @@
 import test_tabs { BoundingBox, BrowserTab, becomes_true, css, wait }
 import ./helpers {
-  framing, is_within, open_following, open_still, picture, question, reply, scrub, time_of, window,
+  framing, is_all_in_sight, is_within, open_following, open_still, picture, question, reply, scrub,
+  time_of, window,
 }
 import ./rules/cues
 import ./rules/morning { Morning }
@@ -252,6 +253,19 @@ test "on every screen, the prize opens with her print, its words and its buttons
   expect tab.bounding_box(css(".prize svg")).width > 200.0
 }
 
+test "in the smallest window, the prize opens at its top, and scrolling reaches both buttons" {
+  tab = open_following(1, 320, 200, is_touch: false)
+  scrub(tab, 2700)
+  tab.click("Kumari Gamage")
+  wait(1s)
+  prize = tab.bounding_box(css(".prize"))
+  expect is_within(prize, window(320, 200)) and tab.is_focused("Back to the village")
+  expect is_within(tab.bounding_box(css(".prize h2")), prize)
+  tab.scroll_by(css(".prize h2"), 0.0, 1000.0)
+  wait(1s)
+  expect tab.bounding_boxes(css(".prize button")).all(button => is_within(button, prize))
+}
+
 test "a stop brings back a close-up that has been scrolled off the screen" {
   tab = open_following(1, 844, 390)
   scrub(tab, 2700)
@@ -420,15 +434,6 @@ fn touch(tab: BrowserTab, box: BoundingBox) {
   tab.finger_down(css(".zoomable-frame"), x, y)
   tab.finger_up()
   wait(1s)
-}
-
-// Whether the picture, the timeline and an inquiry's words are in the window, and clear of each
-// other.
-fn is_all_in_sight(tab: BrowserTab, width: Int, height: Int) -> Bool {
-  parts = tab.bounding_boxes(css(".zoomable-frame, .timeline, .inquiry :is(header, p)"))
-  parts.size >= 4 and parts.all(part => {
-    is_within(part, window(width, height)) and parts.count(other => other.overlaps(part)) == 1
-  })
 }
 
 test "on a phone, stepping back and touching the print solves a long chain, all in sight" {
