@@ -111,9 +111,11 @@ export async function withTab(steps) {
     await resize(1600, 1000);
     await send("Page.enable");
 
-    async function resize(width, height) {
-      const screen = { width, height, deviceScaleFactor: 1, mobile: false };
+    // A touch screen has larger buttons, and its scroll bars take up no room.
+    async function resize(width, height, isTouch = false) {
+      const screen = { width, height, deviceScaleFactor: 1, mobile: isTouch };
       await send("Emulation.setDeviceMetricsOverride", screen);
+      await send("Emulation.setTouchEmulationEnabled", { enabled: isTouch });
     }
 
     // Calls a function in the page, where it can't see any of the script's own names.
