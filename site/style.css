@@ -24,14 +24,14 @@ main {
     "timeline footer" auto / minmax(0, 1fr) clamp(17rem, 21vw, 24rem);
   gap: 0.75rem 1.5rem;
   height: 100dvh;
-  min-height: 36rem;
   max-width: calc(max(100dvh, 36rem) * 1.5 + 16rem);
   margin: auto;
   padding: 1rem 1.25rem;
 }
 
-main > header { grid-area: title }
-main > header p { margin-top: 0.6rem; font-size: 0.95rem }
+.stage { display: contents }
+.stage > header { grid-area: title }
+.stage > header p { margin-top: 0.6rem; font-size: 0.95rem }
 
 h1 {
   position: relative;
@@ -284,6 +284,7 @@ h2 {
 .reply, .inquiry .advice { min-height: 2lh; font-size: 1rem; line-height: 1.2 }
 .reply { color: var(--red); font-weight: bold }
 main.inquired .block { scroll-margin-top: 0.5rem }
+#inquiry-words { scroll-margin-block: 0.25rem }
 .narration.solved { min-height: 0 }
 .solved .inquest li { display: block }
 
@@ -360,28 +361,55 @@ dialog.prize {
     max-width: calc(max(100dvh, 36rem) * 1.5 + 18rem);
   }
 
-  main:has(.inquest, .speaking) > header p { display: none }
+  main:has(.inquest, .speaking) .stage > header p { display: none }
+}
+
+/* On a shorter one still, the footer goes below the window, and leaves its room to the words. */
+@media (500px <= height < 36rem) and (width >= 56rem) {
+  main {
+    grid-template-areas: "sheet title" "sheet notes" "timeline notes" ". footer";
+    grid-template-rows: auto minmax(0, 1fr) auto 3rem;
+    height: calc(100dvh + 3.75rem);
+  }
 }
 
 /* On a phone or an upright tablet, the page is one column, and it scrolls. */
 @media (width < 56rem), (orientation: portrait) {
   main {
-    grid-template: "title" "sheet" "timeline" "notes" "footer" / minmax(0, 1fr);
+    --timeline: 60px;
+    --words: 0rem;
+    grid-template: "sheet" "timeline" "notes" "title" "footer" / minmax(0, 1fr);
     gap: 0.6rem;
     height: auto;
     padding: 0.75rem;
   }
 
+  /* An inquiry needs room for a question of two lines, and a reply of two. */
+  main.inquired { --words: 8.5rem }
+
   h1 { font-size: clamp(1.3rem, 6.2vw, 2.4rem) }
-  .sheet { height: calc(min(66vw, 72svh) + var(--button-strip)) }
+
+  /* The picture leaves room in the window for what goes below it. */
+  .sheet {
+    height: calc(min(66vw, 72svh) + var(--button-strip));
+    min-height: 12rem;
+    max-height: calc(100svh - var(--timeline) - var(--words) - 1.85rem);
+  }
+
   .narration { flex: none; min-height: 11.5rem }
   .narration > .sentence { font-size: 1.05rem }
+}
+
+/* If there's the height for it, the title comes first, and the picture shrinks to fit under it. */
+@media (height >= max(34rem, 500px)) and ((width < 56rem) or (orientation: portrait)) {
+  main { grid-template: "stage" "notes" "footer" / minmax(0, 1fr) }
+  .stage { display: flex; flex-direction: column; gap: inherit; max-height: calc(100svh - 1.25rem) }
 }
 
 /* Here the page scrolls in place of the trace, so a trace changes the page's length. */
 @media (width < 56rem), (orientation: portrait), (height < 500px) {
   /* Neither a scroll bar nor the end of the page may move the picture when it does. */
-  html { scrollbar-gutter: stable }
+  html { overflow-y: scroll }
   .foothold { display: block }
 
   /* All of the trace can be below the window. */
@@ -391,12 +419,8 @@ dialog.prize {
   .solved .more { display: none }
 }
 
-/* The picture leaves room in the window for the timeline, a question and its reply. */
-@media (36rem <= width < 56rem) and (height >= 500px) {
-  main.inquired .sheet { max-height: calc(100svh - 13rem) }
-}
-
 @media (width < 36rem) {
+  main { --timeline: calc(60px + 3.6rem) }
   .sheet { height: 90vw }
   .block { width: 100%; height: 100% }
   .timeline { flex-direction: column-reverse; align-items: stretch; gap: 0.6rem }
@@ -406,8 +430,9 @@ dialog.prize {
   .seal { top: -0.6rem; left: -0.5rem }
 }
 
-/* A phone on its side is filled by the picture and the timeline, and the words come after them. */
-@media (height < 500px) and (aspect-ratio >= 3 / 2) {
+/* A phone on its side is filled by the picture and the timeline, and the words come after them.
+   So is any window of at least 568 by 320 that's too short for one column. */
+@media (height < 500px) and (aspect-ratio >= 7 / 6) {
   main {
     grid-template:
       "sheet sheet"
@@ -420,7 +445,7 @@ dialog.prize {
   }
 
   h1 { font-size: 1.5rem }
-  .sheet { height: calc(100svh - 60px - 1.5rem); min-height: 12rem }
+  .sheet { height: calc(100svh - 60px - 1.5rem); min-height: 12rem; max-height: none }
   .block { width: 100%; height: 100%; padding: 0 4.5rem 0 0 }
   .zoomable-buttons { right: 1rem; display: flex; flex-direction: column }
   .timeline { flex-flow: row wrap-reverse; align-items: center }
@@ -457,7 +482,7 @@ dialog.prize {
 }
 
 /* An inquiry's words stand beside that picture, to be in sight with it. */
-@media (height < 500px) and (aspect-ratio >= 3 / 2) and (width >= 30rem) {
+@media (height < 500px) and (aspect-ratio >= 7 / 6) and (width >= 30rem) {
   main.inquired {
     position: relative;
     grid-template:
@@ -468,10 +493,17 @@ dialog.prize {
   }
 
   .inquiry.speaking { position: absolute; grid-area: inquiry; inset: 0 }
-  main.inquired:not(:has(.speaking)) .invitation { position: absolute; grid-area: inquiry; place-self: center }
+
+  /* Afterward, the button for another inquiry has their room. */
+  .inquired .inquiry:not(.speaking) ~ .invitation {
+    position: absolute;
+    grid-area: inquiry;
+    inset: 0 0 auto;
+  }
 }
 
 /* A short window that's narrow too, as a zoomed one is, has no room for two columns. */
-@media (height < 500px) and (aspect-ratio >= 3 / 2) and (width < 30rem) {
+@media (height < 500px) and (aspect-ratio >= 7 / 6) and (width < 30rem) {
   main { grid-template: "sheet" "timeline" "notes" "title" "footer" / minmax(0, 1fr) }
+  .prize svg { align-self: start }
 }

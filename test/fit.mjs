@@ -26,7 +26,8 @@ async function faultsInWindow() {
     const parts = all(selector), boxes = parts.map(part => part.getBoundingClientRect());
     if (parts.length === 0) faults.push(`${when}, there's no ${selector}`);
     boxes.forEach((box, i) => {
-      const isInside = box.left >= 0 && box.right <= innerWidth && box.top > -1 && box.bottom < innerHeight + 1;
+      const isInside = box.left >= 0 && box.right <= innerWidth
+        && box.top >= 0 && box.bottom <= innerHeight;
       if (!isInside) faults.push(`${when}, .${parts[i].className} is out of sight`);
       if (boxes.some(other => other !== box && overlap(box, other))) {
         faults.push(`${when}, .${parts[i].className} is covered`);

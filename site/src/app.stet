@@ -40,18 +40,20 @@ view Page() {
       if @keys.press(event, commands) is some(shortcut) { run(shortcut) }
     }
   >
-    <header>
-      <h1>
-        if search.is_found { <span class="seal">"Almost "</span> }
-        "Everyone Missed the " <em>"Milk"</em>
-      </h1>
-      <p>
-        "It’s New Year morning in a Sri Lankan village, and twelve families are watching for the "
-        "milk to boil over for luck. " <b>"Drag the froth"</b> " to see how that goes."
-      </p>
-    </header>
-    <div class="sheet"><Lens/></div>
-    <Timeline/>
+    <div class="stage">
+      <header>
+        <h1>
+          if search.is_found { <span class="seal">"Almost "</span> }
+          "Everyone Missed the " <em>"Milk"</em>
+        </h1>
+        <p>
+          "It’s New Year morning in a Sri Lankan village, and twelve families are watching for the "
+          "milk to boil over for luck. " <b>"Drag the froth"</b> " to see how that goes."
+        </p>
+      </header>
+      <div class="sheet"><Lens/></div>
+      <Timeline/>
+    </div>
     <aside><Question/><Narration/><Invitation/><Notice/></aside>
     <footer>
       <span class="edition">"Morning no. {player.seed}"</span>

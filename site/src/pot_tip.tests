@@ -220,7 +220,16 @@ test "a tip goes below its pot when the timeline is at the top of the window" {
 
 test "in an inquiry, no tip lies over the picture or the question" {
   set_time_limit(180s)
-  (width, height) = each((320, 568), (390, 800), (568, 320), (844, 390), (800, 600), (1366, 640))
+  (width, height) = each(
+    (320, 480),
+    (320, 568),
+    (390, 800),
+    (560, 480),
+    (568, 320),
+    (844, 390),
+    (800, 600),
+    (1366, 640),
+  )
   tab = open_following(1, width, height, is_touch: false)
 
   // The ninth pot has a long label, once its culprits are caught.

@@ -56,11 +56,19 @@ view Answer(guess: Guess) {
 const glory = carve.burst(26, 44.0, 620.0)
 
 pub view Prize() {
+  // Giving the focus to its button would scroll a prize that's too tall for the window.
+  task open_at_top { Window.scroll("prize", 0, 0) }
+
   moment = clock.nearest(player.day.chain.spills_at(player.day.witness) + brimming)
   yard = Yard { middle: Point {}, facing: 1.0 }
   halo = yard.girl() + Point(6.0, -58.0)
 
-  <dialog.Dialog class="prize" aria-label="You found her" on.close={search.show_prize(false)}>
+  <dialog.Dialog
+    id="prize"
+    class="prize"
+    aria-label="You found her"
+    on.close={search.show_prize(false)}
+  >
     <svg
       class="woodcut"
       viewBox="-220 -146 320 222"

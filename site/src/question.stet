@@ -13,6 +13,13 @@ pub view Invitation() {
 
 // The status is there even when it's empty, or a screen reader would miss its first words.
 pub view Question() {
+  // A small window hasn't the room for both the picture and these words.
+  task keep_in_sight {
+    restart on sleuthing.picks_made
+
+    if sleuthing.picks_made > 0 { Window.scroll_into_view("inquiry-words") }
+  }
+
   <section
     class="inquiry"
     class.speaking={sleuthing.open is not none or sleuthing.concluded is not none}
@@ -23,7 +30,7 @@ pub view Question() {
         <button class="plain" on.click={sleuthing.close()}>"Give up"</button>
       </header>
     }
-    <div role="status" aria-atomic="false">
+    <div id="inquiry-words" role="status" aria-atomic="false">
       if sleuthing.open is some(open) { <p class="question">{open.words(player.day)}</p> }
 
       // The key has a reply told again when the same pick is made twice.
