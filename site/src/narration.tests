@@ -108,6 +108,48 @@ test "on any screen, the sign is in sight just when a trace's words run out of s
   }
 }
 
+fn end_of_trace(tab: BrowserTab) -> F64 { bottom_of(tab, ".inquest li:last-child") }
+
+test "pressing the sign scrolls on through the trace until the sign goes, and does nothing else" {
+  set_time_limit(120s)
+  tab = open_still()
+  tab.resize(1366, 650)
+  scrub(tab, 5400)
+  tab.click("The Kandiahs’ pot")
+  expect check_sign(tab, 1366, 650)
+
+  // The second half of the last double click would land on the line that the sign was over.
+  is_double = each(false, true)
+  while check_sign(tab, 1366, 650) {
+    before = end_of_trace(tab)
+    if is_double { tab.double_click(css(".more")) } else { tab.click(css(".more")) }
+    expect end_of_trace(tab) < before
+    expect time_of(tab) == 5400 and tab.is_visible("Why the Kandiahs miss it")
+  }
+}
+
+test "on a phone, the sign keeps off the timeline, and a tap or a swipe shows more of the trace" {
+  set_time_limit(120s)
+  (width, height) = each((390, 800), (844, 390), (320, 568))
+  tab = open_following(1, width, height)
+  scrub(tab, 2366)
+  tab.tap("The Heraths’ pot")
+  for (across, swipe) in [(0.02, 0.0), (0.98, 0.0), (0.5, 120.0)] {
+    tab.scroll_by(css(".zoomable-frame"), 0.0, -3000.0)
+    expect check_sign(tab, width, height)
+    (sign, before) = (tab.bounding_box(css(".more")), end_of_trace(tab))
+    expect not tab.bounding_boxes(css(".timeline, button:not(.clause, .more)"))
+      .any(control => control.overlaps(sign))
+
+    tab.finger_down(css(".more"), across * sign.width, 12.0)
+    if swipe > 0.0 { tab.finger_move(css(".more"), across * sign.width, -swipe) }
+    tab.finger_up()
+    wait(1s)
+    expect end_of_trace(tab) < before - 50.0
+    expect time_of(tab) == 2366 and tab.is_visible("Play") and tab.is_visible("Stop tracing")
+  }
+}
+
 test "the sign keeps up when it's the room for a trace that changes" {
   set_time_limit(120s)
   tab = open_still()
