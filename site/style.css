@@ -9,6 +9,7 @@
   --font-size: 1rem;
   --radius: 2px;
   --faded: #6f6558;
+  --sign: 1.5rem;
   color-scheme: only light;
 }
 
@@ -192,12 +193,13 @@ h2 {
   text-transform: uppercase;
 }
 
+/* The notice gives way if it has to, so that a trace always has some words above its sign. */
 .narration {
   display: flex;
   flex: 1;
   flex-direction: column;
   gap: 0.5rem;
-  min-height: 0;
+  min-height: 8.5rem;
   padding-top: 0.7rem;
   overflow-y: auto;
   border-top: 3px double var(--black);
@@ -225,15 +227,14 @@ h2 {
 .narration > header { display: flex; justify-content: space-between }
 
 .inquest {
-  display: grid;
-  gap: 0.6rem;
-  margin: 0;
-  padding: 0;
+  display: flex;
+  flex-direction: column;
   overflow-y: auto;
   font-size: 0.95rem;
   line-height: 1.15;
 }
 
+.inquest ol { display: grid; gap: 0.6rem; margin: 0; padding: 0 }
 .inquest li { display: grid; grid-template-columns: auto 1fr; gap: 0.5rem; margin: 0 }
 .inquest li:last-child { position: relative }
 .inquest .clause { scroll-margin-bottom: 2rem }
@@ -249,8 +250,8 @@ h2 {
   align-items: center;
   justify-content: center;
   gap: 0.3rem;
-  height: 1.5rem;
-  margin-top: -2rem;
+  height: var(--sign);
+  margin: calc(-1 * var(--sign)) 0.5rem 0;
   padding: 0 0.6rem;
   background: var(--indigo);
   color: var(--yellow);
@@ -258,7 +259,8 @@ h2 {
   font-size: 0.85rem;
   font-weight: bold;
   white-space: nowrap;
-  pointer-events: none;
+  cursor: pointer;
+  user-select: none;
 }
 
 .step {
@@ -285,7 +287,6 @@ h2 {
 .reply { color: var(--red); font-weight: bold }
 main.inquired .block { scroll-margin-top: 0.5rem }
 #inquiry-words { scroll-margin-block: 0.25rem }
-.narration.solved { min-height: 0 }
 .solved .inquest li { display: block }
 
 /* Beside the print, the story has no room to spare, so the button stands under the picture. */
@@ -311,6 +312,7 @@ main.inquired .block { scroll-margin-top: 0.5rem }
   align-items: baseline;
   margin-top: auto;
   padding: 0.6rem 0.75rem;
+  overflow-y: auto;
   background: var(--straw);
   border: 2px solid var(--black);
   outline: none;
@@ -377,7 +379,7 @@ dialog.prize {
 @media (width < 56rem), (orientation: portrait) {
   main {
     --timeline: 60px;
-    --words: 0rem;
+    --words: var(--sign);
     grid-template: "sheet" "timeline" "notes" "title" "footer" / minmax(0, 1fr);
     gap: 0.6rem;
     height: auto;
@@ -403,7 +405,13 @@ dialog.prize {
 /* If there's the height for it, the title comes first, and the picture shrinks to fit under it. */
 @media (height >= max(34rem, 500px)) and ((width < 56rem) or (orientation: portrait)) {
   main { grid-template: "stage" "notes" "footer" / minmax(0, 1fr) }
-  .stage { display: flex; flex-direction: column; gap: inherit; max-height: calc(100svh - 1.25rem) }
+
+  .stage {
+    display: flex;
+    flex-direction: column;
+    gap: inherit;
+    max-height: calc(100svh - var(--sign) - 1rem);
+  }
 }
 
 /* Here the page scrolls in place of the trace, so a trace changes the page's length. */
@@ -412,11 +420,12 @@ dialog.prize {
   html { overflow-y: scroll }
   .foothold { display: block }
 
-  /* All of the trace can be below the window. */
-  .more { position: fixed; left: 50%; translate: -50% }
+  /* All of the trace can be below the window, so these layouts keep its foot clear for the sign. */
+  .more { position: fixed; align-self: center }
 
-  /* In an inquiry it would lie over the timeline or the reply. */
+  /* In an inquiry it would lie over the reply. */
   .solved .more { display: none }
+  .narration.solved { min-height: 0 }
 }
 
 @media (width < 36rem) {
@@ -445,8 +454,11 @@ dialog.prize {
   }
 
   h1 { font-size: 1.5rem }
-  .sheet { height: calc(100svh - 60px - 1.5rem); min-height: 12rem; max-height: none }
-  .block { width: 100%; height: 100%; padding: 0 4.5rem 0 0 }
+  .sheet { height: calc(100svh - 60px - var(--sign) - 1.25rem); min-height: 12rem; max-height: none }
+
+  /* The buttons need all of that least height, but the picture still stops short of the sign. */
+  .block { width: 100%; height: 100%; padding: 0 4.5rem max(0rem, 12.5rem + var(--sign) - 100svh) 0 }
+
   .zoomable-buttons { right: 1rem; display: flex; flex-direction: column }
   .timeline { flex-flow: row wrap-reverse; align-items: center }
   .narration { flex: none; min-height: 11.5rem }

@@ -21,11 +21,14 @@ function settleIn() {
   all(".print")[0].style.display = "none";
 }
 
-// This is far quicker than a reload.
+// Going to another morning and back is far quicker than a reload.
 async function startAfresh() {
-  await press("Another morning");
-  history.back();
-  while (all(".edition")[0].textContent !== "Morning no. 1") await nextFrame();
+  for (const seed of [2, 1]) {
+    history.replaceState(history.state, "", `?seed=${seed}`);
+    dispatchEvent(new PopStateEvent("popstate", { state: history.state }));
+    while (all(".edition")[0].textContent !== `Morning no. ${seed}`) await nextFrame();
+  }
+
   await settle();
   await press("Pause");
   scrollTo(0, 0);

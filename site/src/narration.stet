@@ -48,21 +48,39 @@ view Sentences(pots: [Pot], is_numbered: Bool) {
     observer.observe(end)
   }
 
-  <ol class="inquest" reversed>
-    for i, link in pots key link {
-      <li>
-        if is_numbered { <span class="step">{pots.size - i}</span> }
-        <Sentence pot={link}/>
-        if i == pots.size - 1 {
-          <span class="trace-end" on.mount={watch_end(element)}></span>
-        }
-      </li>
+  // The sign is inside what scrolls, so that a swipe or the wheel works from it too. It's only for
+  // a pointer, since Tab and a screen reader bring each line into sight anyway.
+  <div class="inquest">
+    <ol reversed>
+      for i, link in pots key link {
+        <li>
+          if is_numbered { <span class="step">{pots.size - i}</span> }
+          <Sentence pot={link}/>
+          if i == pots.size - 1 {
+            <span class="trace-end" on.mount={watch_end(element)}></span>
+          }
+        </li>
+      }
+    </ol>
+    if @has_more {
+      <p class="more" role="presentation" aria-hidden="true" on.click={show_more()}>
+        <Icon name={icons.arrow_down}/>"More of the trace below"
+      </p>
     }
-  </ol>
-  if @has_more {
-    <p class="more" aria-hidden="true">
-      <Icon name={icons.arrow_down}/>"More of the trace below"
-    </p>
+  </div>
+}
+
+// The sign and one row of words are about this tall, so scrolling by that much less skips nothing.
+const kept_in_sight = 48.0
+
+// Beside the print, a trace scrolls by itself. Elsewhere it runs out of the window.
+fn show_more() {
+  trace = document.query_selector(".inquest") else panic("the sign is part of a trace")
+  (box, fold) = (trace.get_bounding_client_rect(), F64(window.inner_height))
+  if box.bottom > fold {
+    window.scroll_by(top: min(fold - kept_in_sight, box.bottom - fold + kept_in_sight))
+  } else {
+    trace.scroll_by(top: box.height - kept_in_sight)
   }
 }
 
