@@ -211,3 +211,53 @@ test "so is the astrologer" {
     expect fits(tab, :astrologer, "[data-pot='0'] .person")
   }
 }
+
+// Presses a point of a drawing, which is given as shares of the width and height of its box.
+fn press_part(tab: BrowserTab, drawing: Str, across: F64, down: F64) {
+  (box, frame) = (tab.bounding_box(css(drawing)), picture(tab))
+  tab.point_at(
+    css(".zoomable-frame"),
+    box.x + across * box.width - frame.x,
+    box.y + down * box.height - frame.y,
+  )
+
+  tab.pointer_down()
+  tab.pointer_up()
+  wait(1s)
+}
+
+fn inquire(seed: Int, from: Int) -> BrowserTab {
+  tab = helpers.open_still("/?seed={seed}")
+  scrub(tab, from)
+  tab.click("Who started it?")
+  tab
+}
+
+test "a peacock's tail is the peacock's, though a piglet is asleep behind it" {
+  tab = inquire(11, 1200)
+  tab.press("j")
+  tab.click("The schoolboy")
+  scrub(tab, 873)
+  press_part(tab, "[data-animal=piglet] [d^='M-4-7-5-18']", 0.5, 0.6)
+  expect helpers.reply(tab) == "Not the wild piglet."
+  press_part(tab, "[data-animal=peacock] .green", 0.15, 0.7)
+  expect question(tab) == "Whose milk drew the peacock?"
+}
+
+test "so is the tip of a mongoose's tail the mongoose's" {
+  tab = inquire(1, 1600)
+  tab.press("j")
+  tab.click("The balloon seller")
+  scrub(tab, 1274)
+  press_part(tab, "[data-animal=mongoose] [d^='M-46-22Q']", 0.92, 0.15)
+  expect question(tab) == "Whose milk drew the mongoose?"
+}
+
+test "a postman who tumbles in front of a girl takes a press on his face, and she one on her dress" {
+  tab = inquire(8, 2400)
+  scrub(tab, 2176)
+  press_part(tab, "[data-family=fernando] .person:last-of-type [d^='M-7-2H7L17']", 0.5, 0.5)
+  expect tab.has_text(css(".notice"), "It’s too late to tell about Dilini.")
+  press_part(tab, "[data-bystander=postman] .tan", 0.6, 0.15)
+  expect question(tab) == "What upset the postman?"
+}
