@@ -78,9 +78,11 @@ async function strayPresses() {
     for (let x = Math.ceil(frame.left) + 0.5; x < frame.right - 1; x++) {
       const target = targetOf.get(String(colorAt(x, y)));
       if (!target) continue;
-      seen.set(target, (seen.get(target) ?? 0) + 1);
-      const stride = document.elementFromPoint(x, y) === target ? 151 : 13;
-      if (seen.get(target) % stride === 1) presses.push([x, y, target]);
+      const count = seen.get(target) ?? 0;
+      seen.set(target, count + 1);
+      if (count % 307 === 0 || (count % 13 === 0 && document.elementFromPoint(x, y) !== target)) {
+        presses.push([x, y, target]);
+      }
     }
   }
 
@@ -91,6 +93,8 @@ async function strayPresses() {
     if (isClear(x, y) && document.elementFromPoint(x, y) === target) presses.push([x, y, target]);
   }
 
+  // Painting takes most of the time, and a clear drawing takes presses all the same.
+  document.adoptedStyleSheets[0].replaceSync(".layers { opacity: 0 }");
   const strays = [], answers = new Map();
   for (const [x, y, target] of presses) {
     if (!answers.has(target)) answers.set(target, await answerTo(() => byName(target), target));

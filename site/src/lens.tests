@@ -390,7 +390,9 @@ test "a drag that begins on a suspect moves the picture, and picks nobody" {
   tab = open_following(1, 390, 800)
   tab.click("Who started it?")
   before = framing(tab)
-  tab.point_at("The egg lady", 5.0, 5.0)
+
+  // One begins in a corner of her room, and the other on her drawing.
+  if each(true, false) { tab.point_at("The egg lady", 5.0, 5.0) } else { tab.hover("The egg lady") }
   tab.pointer_down()
   tab.point_at(css(".zoomable-frame"), 340.0, 60.0)
   tab.pointer_up()

@@ -3,6 +3,7 @@ import ./art/marks { Speech }
 import ./art/thread { Veil }
 import ./lens
 import ./player
+import ./pressing { Subject }
 import ./print { Layer }
 import ./rules/chain { Pot }
 import ./rules/hunt { Verdict }
@@ -19,11 +20,16 @@ import ./tracing
 
 // Tab only stops on a target that's wholly in each of `tab_bounds`.
 pub view Overlay(tab_bounds: [Area]) {
-  <Layer class="overlay">
+  <Layer
+    class="overlay"
+    role="presentation"
+    on.pointerdown={pressing.aim(event)}
+    on.click={if pressing.seen_by(event) is some(subject) { pressing.press(subject) }}
+  >
     if not tracing.pots.is_empty() { <Veil day={player.day} pots={tracing.pots}/> }
     if search.guess is some(guess) { <Reply guess={guess}/> }
 
-    // The girls lie on top, so that a press on one is never a wrong pick.
+    // The girls' rooms lie on top, so that a near miss of one is never a wrong pick.
     if sleuthing.open is some(open) {
       <Suspects figures={open.suspects(player.day)} tab_bounds={tab_bounds}/>
     }
@@ -41,10 +47,10 @@ view Suspects(figures: [Figure], tab_bounds: [Area]) {
     name = inquiry.name(player.day, figure)
     <Target
       aria-label="{name[..1].upper_ascii()}{name[1..]}"
+      subject={:suspect(figure)}
       area={targets.share_of(@rooms[i], @rooms)}
       is_tab_stop={is_inside(@rooms[i], tab_bounds)}
       on.pointerdown={lens.hold_zoom()}
-      on.press={sleuthing.pick(figure)}
     />
   }
 }
@@ -59,11 +65,11 @@ view PotTarget(pot: Pot, tab_bounds: [Area]) {
   <Target
     aria-label="The {story.family_name(player.day, pot)}’ pot"
     aria-pressed={tracing.pinned == pot}
+    subject={:pot(pot)}
     area={area}
     is_tab_stop={is_inside(area, tab_bounds)}
     on.pointerenter={if not event.touch { tracing.point_at(pot) }}
     on.pointerleave={tracing.point_at(none)}
-    on.press={tracing.toggle_pin(pot)}
   />
 }
 
@@ -72,9 +78,9 @@ view GirlTarget(pot: Pot, tab_bounds: [Area]) {
 
   <Target
     aria-label="{family.girl} {family.surname}"
+    subject={:girl(pot)}
     area={area}
     is_tab_stop={is_inside(area, tab_bounds)}
-    on.press={search.pick(pot)}
   />
 }
 
@@ -91,8 +97,9 @@ view Reply(guess: Guess) {
   <Speech at={yard.girl() - Point(0.0, 112.0)} facing={yard.facing} words={reply(guess.verdict)}/>
 }
 
-// SVG has no buttons. Enter's default is prevented, or it would also press whatever gets the focus.
-view Target(area: Area, is_tab_stop: Bool, on.press, ...rect) {
+// The room round a drawing, which takes the keys and any press that's on no drawing. SVG has no
+// buttons. Enter's default is prevented, or it would also press whatever gets the focus.
+view Target(subject: Subject, area: Area, is_tab_stop: Bool, ...rect) {
   <rect
     class="target"
     role="button"
@@ -101,9 +108,9 @@ view Target(area: Area, is_tab_stop: Bool, on.press, ...rect) {
     width={area.size().x}
     height={area.size().y}
     tabindex={if is_tab_stop { 0 } else { -1 }}
-    on.click={on.press()}
-    on.keydown.enter.prevent={on.press()}
-    on.keydown.space.prevent={on.press()}
+    on.click={if pressing.seen_by(event) is none { pressing.press(subject) }}
+    on.keydown.enter.prevent={pressing.press(subject)}
+    on.keydown.space.prevent={pressing.press(subject)}
     ...
   />
 }

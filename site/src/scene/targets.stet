@@ -1,4 +1,4 @@
-// Where each figure can be pressed.
+// The room round each figure, where a press that misses every drawing still counts.
 import ../rules/clock { Time }
 import ../rules/cues { Cue }
 import ../rules/inquiry { Figure, LaterPot }
@@ -29,7 +29,7 @@ pub fn of_figure(day: Morning, figure: Figure, time: Time) -> Area {
 }
 
 // Animals can lie back to back, and the astrologer can stand just behind a bystander. They then
-// split the room that they share, so that neither takes a press that was meant for the other.
+// split the room that they share, so that a near miss goes to the one that it's nearer to.
 pub fn share_of(room: Area, all_rooms: [Area]) -> Area {
   var share = room
   for other in all_rooms {
