@@ -1,5 +1,7 @@
 import test_tabs { BrowserTab, css, wait }
-import ./helpers { open_following, question, scrub }
+import ./helpers { framing, open_following, picture, question, scrub }
+import ./rules/inquiry
+import ./rules/morning { Morning }
 import ./scene/point { Point }
 
 with test_tabs
@@ -59,4 +61,56 @@ test "pressing each answer twice solves an inquiry and goes on following, but th
   press_twice(tab, spot_in(tab, css(".layers"), down: 0.04), is_touch)
   wait(1s)
   expect tab.bounding_box(css(".layers")).width > 1.9 * before
+}
+
+// Each answer on the way back from a pot, with a moment at which it's in the act. A bystander is in
+// mid-air then, with the animal that's the next answer underneath.
+fn answers(day: Morning, pot: Int) -> List<(Figure, Int)> {
+  spills_at = day.chain.spills_at(pot)
+  cause = day.chain.cause(pot) else return [(Figure.astrologer, spills_at - 73)]
+  [
+    (Figure.bystander(pot), spills_at - 193),
+    (Figure.animal(pot), spills_at - 193),
+    (Figure.pot(cause), day.chain.spills_at(cause) + 12),
+  ] + answers(day, cause)
+}
+
+// All that the page says and shows after each answer of an inquiry into the third pot. Each answer
+// is pressed once at its middle, and then quickly again at each of `slips` from there.
+fn looks(width: Int, height: Int, is_touch: Bool, slips: [Point]) -> List<(Text, List<F64>, F64)> {
+  (tab, day) = (open_following(1, width, height, is_touch: is_touch), Morning(1))
+  scrub(tab, day.chain.spills_at(2))
+  tab.click("Who started it?")
+  var seen = List<(Text, List<F64>, F64)>()
+  for (figure, time) in answers(day, 2) {
+    name = inquiry.name(day, figure)
+    label = "{name[..1].upper_ascii()}{name[1..]}"
+    scrub(tab, time)
+    tab.hover(label)
+    wait(1s)
+    spot = spot_in(tab, label)
+    press_at(tab, spot, is_touch)
+    for slip in slips {
+      wait(150ms)
+      press_at(tab, spot + slip, is_touch)
+    }
+
+    wait(1s)
+    seen.push((tab.screen(), framing(tab), picture(tab).y))
+  }
+
+  expect tab.is_visible("No wrong picks.")
+  seen
+}
+
+// In the smallest window, the first press scrolls the timeline under the second.
+test "quick presses on any right answer do just what one does, even if the hand slips" {
+  set_time_limit(300s)
+  (width, height, is_touch) =
+    each((1280, 800, false), (844, 390, true), (320, 200, false), (320, 200, true))
+
+  slip = if is_touch { 14.0 } else { 4.0 }
+  once = looks(width, height, is_touch, [])
+  expect looks(width, height, is_touch, [Point(0.0, slip)]) == once
+  expect looks(width, height, is_touch, [Point {}, Point(slip, 0.0), Point {}]) == once
 }
