@@ -24,7 +24,7 @@ pub view Overlay(tab_bounds: [Area]) {
     class="overlay"
     role="presentation"
     on.pointerdown={pressing.aim(event)}
-    on.click={if pressing.seen_by(event) is some(subject) { pressing.press(subject) }}
+    on.click={if pressing.seen_by(event) is some(subject) { pressing.press(subject, click: event) }}
   >
     if not tracing.pots.is_empty() { <Veil day={player.day} pots={tracing.pots}/> }
     if search.guess is some(guess) { <Reply guess={guess}/> }
@@ -108,7 +108,7 @@ view Target(subject: Subject, area: Area, is_tab_stop: Bool, ...rect) {
     width={area.size().x}
     height={area.size().y}
     tabindex={if is_tab_stop { 0 } else { -1 }}
-    on.click={if pressing.seen_by(event) is none { pressing.press(subject) }}
+    on.click={if pressing.seen_by(event) is none { pressing.press(subject, click: event) }}
     on.keydown.enter.prevent={pressing.press(subject)}
     on.keydown.space.prevent={pressing.press(subject)}
     ...

@@ -3,6 +3,7 @@
 import browser
 import ./lens
 import ./player
+import ./repeats
 import ./rules/chain { Pot }
 import ./rules/inquiry { Figure }
 import ./rules/plots
@@ -26,9 +27,13 @@ pub fn seen_by(click: PointerEvent) -> Subject? {
   if click.click_count > 0 { @aimed_at } else { none }
 }
 
-pub fn press(subject: Subject) {
+// A key has no `click`.
+pub fn press(subject: Subject, click: PointerEvent? = none) {
   match subject {
-    :suspect(figure) => sleuthing.pick(figure)
+    :suspect(figure) => {
+      is_right = sleuthing.pick(figure)
+      if click is some(event) and event.click_count > 0 { repeats.expect_after(event, is_right) }
+    }
     :pot(pot) => tracing.toggle_pin(pot)
     :girl(pot) => search.pick(pot)
   }

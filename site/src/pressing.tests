@@ -95,6 +95,8 @@ fn looks(width: Int, height: Int, is_touch: Bool, slips: [Point]) -> List<(Text,
       press_at(tab, spot + slip, is_touch)
     }
 
+    // Otherwise a mouse that has slipped onto a pot of the timeline would show its tip.
+    tab.point_at(css("body"), 2.0, 2.0 - tab.bounding_box(css("body")).y)
     wait(1s)
     seen.push((tab.screen(), framing(tab), picture(tab).y))
   }
@@ -113,4 +115,33 @@ test "quick presses on any right answer do just what one does, even if the hand 
   once = looks(width, height, is_touch, [])
   expect looks(width, height, is_touch, [Point(0.0, slip)]) == once
   expect looks(width, height, is_touch, [Point {}, Point(slip, 0.0), Point {}]) == once
+}
+
+test "a mouse that slips farther between two presses on a right answer still doesn't zoom" {
+  set_time_limit(120s)
+  tab = open_following(1, 1280, 800, is_touch: false)
+  scrub(tab, 800)
+  tab.click("Who started it?")
+  helpers.pick_at(tab, 650, "The drummer")
+  scrub(tab, 500)
+  wait(1s)
+  spot = spot_in(tab, css("[data-animal=cat]"))
+  press_at(tab, spot, false)
+  press_at(tab, spot + Point(16.0, 0.0), false)
+  wait(1s)
+  expect question(tab) == "Whose milk drew the cat?" and is_following(tab)
+}
+
+test "a wrong figure counts each time that it's pressed, unless its reply has scrolled it away" {
+  set_time_limit(120s)
+  (width, height, tally) = each((1280, 800, "2 wrong picks."), (320, 200, "1 wrong pick."))
+  tab = open_following(1, width, height, is_touch: false)
+  scrub(tab, 342)
+  tab.click("Who started it?")
+  wait(1s)
+  press_twice(tab, spot_in(tab, "The drummer"), false)
+  wait(1s)
+  expect helpers.reply(tab) == "Not the drummer." and helpers.time_of(tab) == 342
+  helpers.pick_at(tab, 257, "The astrologer")
+  expect tab.is_visible(tally)
 }

@@ -22,16 +22,20 @@ pub fn begin() {
   @has_inquired = true
 }
 
-pub fn pick(figure: Figure) {
-  var going_on = @open else return
+// Returns whether it was the right figure, in the act or not.
+pub fn pick(figure: Figure) -> Bool {
+  var going_on = @open else return false
   player.pause()
-  @reply = inquiry.reply(player.day, figure, going_on.pick(player.day, figure, player.time))
+  verdict = going_on.pick(player.day, figure, player.time)
+  @reply = inquiry.reply(player.day, figure, verdict)
   @picks_made += 1
   @open = going_on
   if going_on.latest == :astrologer {
     close()
     @concluded = going_on
   }
+
+  verdict != :wrong
 }
 
 pub fn close() {
