@@ -1,5 +1,7 @@
 # Reviews
 
+Bugs 1 to 5 below are fixed, and README.md has the owner's answers to the questions.
+
 ## 2027-01-08, of b37eea0
 
 I drove the built site in Chromium, with a mouse, keys and touch. Bare numbers are the timeline's seconds since 6:30.

@@ -193,13 +193,12 @@ h2 {
   text-transform: uppercase;
 }
 
-/* The notice gives way if it has to, so that a trace always has some words above its sign. */
 .narration {
   display: flex;
   flex: 1;
   flex-direction: column;
   gap: 0.5rem;
-  min-height: 8.5rem;
+  min-height: 0;
   padding-top: 0.7rem;
   overflow-y: auto;
   border-top: 3px double var(--black);
@@ -239,7 +238,9 @@ h2 {
 .inquest li:last-child { position: relative }
 .inquest .clause { scroll-margin-bottom: 2rem }
 .trace-end { position: absolute; bottom: 2px }
-.narration:has(.inquest) { overflow: visible }
+
+/* The notice gives way if it has to, so that a trace always has some words above its sign. */
+.narration:where(:has(.inquest)) { min-height: 8.5rem; overflow: visible }
 
 /* It lies over the foot of the trace and takes no room, so it can't be what hides the end. */
 .more {

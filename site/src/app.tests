@@ -69,7 +69,7 @@ test "the page holds together when a 1280 by 800 window is zoomed to 400% or 300
 
 // These take in both sides of each size at which style.css changes the layout.
 const widths = [320, 360, 400, 440, 479, 480, 520, 575, 576, 700, 895, 896, 1400]
-const heights = [200, 240, 330, 499, 500, 735, 900]
+const heights = [200, 240, 330, 499, 500, 544, 576, 735, 900]
 
 test "the page holds together in any window of at least 320 by 200, with a mouse or a finger" {
   set_time_limit(300s)

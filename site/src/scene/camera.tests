@@ -1,8 +1,9 @@
 import ../rules/story
 import ./flood
 
-// From an upright phone's frame to that of a phone on its side with the browser's bars showing.
-const shapes = [1.15, 1.5, 2.0, 2.5, 3.5]
+// From the frame beside an inquiry in a square window to that of a phone on its side with the
+// browser's bars showing.
+const shapes = [0.7, 1.15, 1.5, 2.0, 2.5, 3.5]
 
 fn holds(outer: Area, inner: Area) -> Bool { outer.joined(inner) == outer }
 

@@ -16,7 +16,7 @@ fn body_of(day: Morning, figure: Figure, time: Time) -> Point {
   }
 }
 
-// Whether a press on each figure's body, or anywhere near it, reaches that figure and nobody else.
+// Whether each figure's body, and anywhere near it, is in that figure's room and nobody else's.
 fn are_all_pressable(day: Morning, figures: [Figure], time: Time) -> Bool {
   rooms = figures.map(figure => of_figure(day, figure, time))
   girls = List.filled_by(12, pot => of_girl(layout.yard(day, pot)))
@@ -37,12 +37,13 @@ const people = List.filled_by(11, i => Figure.bystander(i + 1)) + [Figure.astrol
 const animals = List.filled_by(11, i => Figure.animal(i + 1))
 const pots = List.filled_by(12, pot => Figure.pot(pot))
 
-test "a press on any figure's body reaches that figure alone" (seed: Int, time: Time) {
+test "any figure's body is in that figure's room alone" (seed: Int, time: Time) {
   for figures in [people, animals, pots] { expect are_all_pressable(Morning(seed), figures, time) }
 }
 
-// From an upright phone's frame to that of a phone on its side with the browser's bars showing.
-const shapes = [1.15, 1.5, 2.0, 2.5, 3.5]
+// From the frame beside an inquiry in a square window to that of a phone on its side with the
+// browser's bars showing.
+const shapes = [0.7, 1.15, 1.5, 2.0, 2.5, 3.5]
 
 // Works back from one pot to the next by "Previous event" alone, and looks at each answer as it's
 // caught. The next pot is caught just where an inquiry into it would begin.
