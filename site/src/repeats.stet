@@ -62,7 +62,10 @@ task stop_repeats {
   window.on_pointerup(_ => wait_for_repeat(), capture: true)
 
   // A click that a key made has a count of 0.
-  window.on_click(click => { if click.detail > 0 { stop_if_repeating(click) } }, capture: true)
+  window.on_click(click => {
+    if click.detail > 0 { stop_if_repeating(click) }
+  }, capture: true)
+
   await sleep(forever)
 }
 

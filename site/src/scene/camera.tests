@@ -67,8 +67,9 @@ test "the shot is a close-up for the whole of each rise" (seed: Int, pot: Pot) {
     for shape in shapes {
       size = shot(day, day.chain.spills_at(pot) + cue, shape).size()
 
-      // A very wide frame goes by its height, which is that of one yard and its lane.
-      expect size.x * size.y < 565.0 * 565.0 or size.y < 380.0
+      // A very wide frame goes by its height, which is that of one yard and its lane. A tall one
+      // goes by its width, which is no more than an upright phone's close-up has.
+      expect size.x * size.y < 565.0 * 565.0 or size.y < 380.0 or (shape < 1.0 and size.x < 600.0)
     }
   }
 }
