@@ -54,18 +54,18 @@ fn begin_press(press: browser.PointerEvent) {
   if press.target?.as<Element>()?.closest(".zoomable-frame") is not none { lens.hold_zoom() }
 }
 
+// A click that no pointer made has a count of 0. What follows it is no longer a repeat.
+fn end_press(click: browser.PointerEvent) {
+  if click.detail > 0 { stop_if_repeating(click) } else { @last = none }
+}
+
 task stop_repeats {
   run while @last is not none
 
   window.on_pointerdown(press => begin_press(press), capture: true)
   window.on_touchstart(touch => stop_if_repeating(touch), capture: true, passive: false)
   window.on_pointerup(_ => wait_for_repeat(), capture: true)
-
-  // A click that a key made has a count of 0.
-  window.on_click(click => {
-    if click.detail > 0 { stop_if_repeating(click) }
-  }, capture: true)
-
+  window.on_click(click => end_press(click), capture: true)
   await sleep(forever)
 }
 
