@@ -1,5 +1,6 @@
 // Tries morning 1 in windows of many sizes, with a mouse and by touch.
 import assert from "node:assert/strict";
+import { setTimeout } from "node:timers/promises";
 import { withTab } from "./chromium.mjs";
 
 // These take in both sides of each limit, and of each size at which style.css changes the layout.
@@ -34,22 +35,42 @@ async function startAfresh() {
   scrollTo(0, 0);
 }
 
+// Once in some hundreds of windows, Chromium stops answering, with every thread idle.
+const longestWait = 40_000;
+
 // `findFaults` runs in the page. It's told whether the window is at least 320 by 480 or 568 by 320.
 export async function checkEveryWindow(findFaults) {
-  const faults = [];
-  await withTab(async tab => {
-    for (const isTouch of [false, true]) {
-      await tab.resize(800, 600, isTouch);
-      await tab.open(1);
-      await tab.run(settleIn);
-      assert.equal(await tab.run(() => matchMedia("(pointer: coarse)").matches), isTouch);
-      for (const [width, height] of windows) {
-        await tab.resize(width, height, isTouch);
-        await tab.run(startAfresh);
-        const [first] = await tab.run(findFaults, height >= 480 || (width >= 568 && height >= 320));
-        if (first) faults.push(`${width} by ${height}${isTouch ? " by touch" : ""}: ${first}`);
-      }
+  const faults = [], stalled = new Set();
+
+  async function check(tab, [width, height], isTouch, isFirst) {
+    await tab.resize(width, height, isTouch);
+    if (isFirst) await tab.open(1).then(() => tab.run(settleIn));
+    assert.equal(await tab.run(() => matchMedia("(pointer: coarse)").matches), isTouch);
+    await tab.run(startAfresh);
+    return tab.run(findFaults, height >= 480 || (width >= 568 && height >= 320));
+  }
+
+  // A window that stalls gets one more try in a new browser. One that has a fault never does.
+  for (const isTouch of [false, true]) {
+    const left = [...windows];
+    while (left.length > 0) {
+      await withTab(async tab => {
+        for (let isFirst = true; left.length > 0; isFirst = false) {
+          const name = `${left[0].join(" by ")}${isTouch ? " by touch" : ""}`;
+          const stall = setTimeout(longestWait, null, { ref: false });
+          const found = await Promise.race([check(tab, left[0], isTouch, isFirst), stall]);
+          if (!found) {
+            assert(!stalled.has(name), `${name}: the page hangs`);
+            stalled.add(name);
+            return console.error(`${name}: Chromium stalled, and is being started again`);
+          }
+
+          if (found.length > 0) faults.push(`${name}: ${found[0]}`);
+          left.shift();
+        }
+      });
     }
-  });
+  }
+
   assert.equal(faults.length, 0, faults.join("\n"));
 }
