@@ -1,5 +1,5 @@
 import test_tabs { BrowserTab, css, open_blank_tab }
-import ./helpers { open_following, open_still, scrub, time_of }
+import ./helpers { is_following, open_following, open_still, scrub, start_inquiry, time_of }
 import ./rules/cast { Family }
 import ./rules/morning { Morning }
 
@@ -41,7 +41,7 @@ test "on a phone the page fits, and starts close up" {
   tab.resize(each(320, 390), 760)
   tab.visit("/")
   expect not tab.overflows_horizontally(css("html"))
-  expect tab.attribute("Follow closely", "aria-pressed") == "true"
+  expect is_following(tab)
   slider = tab.bounding_box("Time of morning")
   expect slider.y + slider.height < 760.0
 }
@@ -120,7 +120,7 @@ test "pressing things at random doesn't break the page" {
 
 test "pressing things at random doesn't break an inquiry" {
   set_time_limit(120s)
-  helpers.start_inquiry(800).run_random_steps(40)
+  start_inquiry(800).run_random_steps(40)
 }
 
 test "the paper reaches the bottom of a screen that's taller than what's on the page" {

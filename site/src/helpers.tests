@@ -1,5 +1,7 @@
 import test_tabs { BoundingBox, BrowserTab, css, open_blank_tab, open_tab }
+import ./rules/inquiry { Figure }
 import ./rules/morning { Morning }
+import ./scene/layout
 import ./scene/point { Point }
 
 pub fn open_still(address: Str = "/") -> BrowserTab {
@@ -26,8 +28,38 @@ pub fn time_of(tab: BrowserTab) -> Int {
   tab.value("Time of morning").to_int() else panic("the slider has no number")
 }
 
-pub fn start_inquiry(time: Int) -> BrowserTab {
-  tab = open_still()
+pub fn is_following(tab: BrowserTab) -> Bool {
+  pressed = tab.attribute("Follow closely", "aria-pressed")
+  expect pressed == "true" or pressed == "false"
+  pressed == "true"
+}
+
+// A spot of the window, which is given as shares of the width and height of something's box.
+pub fn spot_in(tab: BrowserTab, target: Str, across: F64 = 0.5, down: F64 = 0.5) -> Point {
+  box = tab.bounding_box(target)
+  Point(box.x + across * box.width, box.y + down * box.height)
+}
+
+// The spot of the window where a point of the print is drawn.
+pub fn spot_of(tab: BrowserTab, point: Point) -> Point {
+  spot_in(tab, css(".layers"), point.x / layout.width, point.y / layout.height)
+}
+
+// Presses a spot of the window, whatever is there. Unlike `click` and `tap`, this never scrolls.
+pub fn press_at(tab: BrowserTab, spot: Point, is_touch: Bool = false) {
+  page = tab.bounding_box(css("body"))
+  if is_touch {
+    tab.finger_down(css("body"), spot.x - page.x, spot.y - page.y)
+    tab.finger_up()
+  } else {
+    tab.point_at(css("body"), spot.x - page.x, spot.y - page.y)
+    tab.pointer_down()
+    tab.pointer_up()
+  }
+}
+
+pub fn start_inquiry(time: Int, seed: Int = 1) -> BrowserTab {
+  tab = open_still("/?seed={seed}")
   scrub(tab, time)
   tab.click("Who started it?")
   tab
@@ -37,6 +69,12 @@ pub fn start_inquiry(time: Int) -> BrowserTab {
 pub fn question(tab: BrowserTab) -> Text { tab.texts(css("[role=status] .question")).join("") }
 
 pub fn reply(tab: BrowserTab) -> Text { tab.texts(css("[role=status] .reply")).join("") }
+
+// What a figure's room is called.
+pub fn label_of(day: Morning, figure: Figure) -> Text {
+  name = inquiry.name(day, figure)
+  "{name[..1].upper_ascii()}{name[1..]}"
+}
 
 pub fn pick_at(tab: BrowserTab, time: Int, figure: Str) {
   scrub(tab, time)
@@ -72,6 +110,9 @@ pub fn framing(tab: BrowserTab) -> List<F64> {
 pub fn gathering(day: Morning, pot: Int) -> Text {
   "[data-family={day.household(pot).family.name}]"
 }
+
+// This goes after a selector for her family. She is the last of them to be drawn.
+pub const the_girl = ".person:not(:has(~ .person))"
 
 // Reads "X Y".
 fn point_in(text: Str) -> Point? {

@@ -1,7 +1,7 @@
 import test_tabs { BoundingBox, BrowserTab, becomes_true, css, wait }
 import ./helpers {
-  framing, is_all_in_sight, is_within, open_following, open_still, picture, question, reply, scrub,
-  time_of, window,
+  framing, gathering, is_all_in_sight, is_following, is_within, open_following, open_still, picture,
+  press_at, question, reply, scrub, spot_in, the_girl, time_of, window,
 }
 import ./rules/cues
 import ./rules/morning { Morning }
@@ -47,12 +47,11 @@ test "following keeps the pot that's going in the frame, and a second press show
 test "zooming by hand takes over from following" {
   tab = open_still()
   tab.click("Follow closely")
-  expect tab.attribute("Follow closely", "aria-pressed") == "true"
+  expect is_following(tab)
   tab.click("Zoom in")
   wait(1s)
   scrub(tab, 2350)
-  expect tab.attribute("Follow closely", "aria-pressed") == "false"
-    and not is_in_frame(tab, "herath")
+  expect not is_following(tab) and not is_in_frame(tab, "herath")
 }
 
 test "a pot can be pressed from close up" {
@@ -79,7 +78,7 @@ test "zooming back out by hand doesn't start following again" {
   tab.click("Zoom in")
   scrub(tab, 330)
   tab.click("Zoom out")
-  expect tab.attribute("Follow closely", "aria-pressed") == "false"
+  expect not is_following(tab)
 }
 
 test "zooming in and straight back out doesn't start following again" {
@@ -98,11 +97,11 @@ test "once the picture has been moved by hand, no other move starts following ag
   for keys in [["+", "-"], ["+", "0"], ["+", "+", "-", "-"], ["+", "up", "down", "-"]] {
     for key in keys {
       tab.press_in("The village", key)
-      expect tab.attribute("Follow closely", "aria-pressed") == "false"
+      expect not is_following(tab)
     }
 
     tab.click("Follow closely")
-    expect tab.attribute("Follow closely", "aria-pressed") == "true"
+    expect is_following(tab)
   }
 }
 
@@ -128,7 +127,7 @@ test "no button lies over the picture or another button, on any screen" {
 test "on a phone, the girl is large enough to make out as her milk rises, and to press" {
   tab = open_following(1, 390, 800, is_touch: each(true, false))
   scrub(tab, 2700)
-  girl = tab.bounding_box(css("[data-family=gamage] .person:not(:has(~ .person))"))
+  girl = tab.bounding_box(css("[data-family=gamage] {the_girl}"))
   expect girl.width >= 35.0 and girl.height >= 49.4 and shows(tab, "[data-family=gamage]")
   tab.click("Kumari Gamage")
   expect tab.is_visible("Kumari saw it.")
@@ -196,11 +195,9 @@ test "the Heraths stay in the picture until they cheer" {
   }
 }
 
-fn family_at(day: Morning, pot: Int) -> Text { "[data-family={day.household(pot).family.name}]" }
-
 // A selector for whoever one of a pot's four lines tells of.
 fn told_of(day: Morning, pot: Int, line: Int) -> Text {
-  (family, mishap) = (family_at(day, pot), "[data-pot='{pot}']")
+  (family, mishap) = (gathering(day, pot), "[data-pot='{pot}']")
   if pot == 0 { return "{mishap}, {family}" }
   match line {
     0 => "{mishap} .animal, .mark"
@@ -225,7 +222,7 @@ test "on every screen, each stop shows what its line tells of, and each family i
 
   for pot in 0..12 {
     scrub(tab, day.chain.spills_at(pot) + cues.cheers)
-    expect shows(tab, family_at(day, pot))
+    expect shows(tab, gathering(day, pot))
   }
 }
 
@@ -348,7 +345,7 @@ test "turning the phone goes on following, framed as if it had always been that 
     tab.resize(width, height)
     wait(1s)
     turned = framing(tab)
-    expect tab.attribute("Follow closely", "aria-pressed") == "true"
+    expect is_following(tab)
     fresh = open_following(1, width, height)
     scrub(fresh, moment)
     expect framing(fresh) == turned
@@ -361,7 +358,7 @@ test "dragging by hand takes over from following" {
   tab.finger_down(css(".zoomable-frame"), 300.0, 20.0)
   tab.finger_move(css(".zoomable-frame"), 200.0, 30.0)
   tab.finger_up()
-  expect tab.attribute("Follow closely", "aria-pressed") == "false"
+  expect not is_following(tab)
 }
 
 test "two quick picks in one place don't zoom, or end following" {
@@ -383,7 +380,7 @@ test "two quick picks in one place don't zoom, or end following" {
   expect question(tab)
     == if is_touch { "What upset the schoolboy?" } else { "Whose milk drew the wild piglet?" }
   expect framing(tab) == before
-  expect tab.attribute("Follow closely", "aria-pressed") == "{follows}"
+  expect is_following(tab) == follows
 }
 
 test "a drag that begins on a suspect moves the picture, and picks nobody" {
@@ -429,15 +426,6 @@ const trail: List<(Text, Text)> = [
   ("[data-pot='0'] .person", ""),
 ]
 
-// Unlike `tap`, this never scrolls, and goes by where a thing is drawn and not by its target.
-fn touch(tab: BrowserTab, box: BoundingBox) {
-  frame = picture(tab)
-  (x, y) = (box.x + box.width / 2.0 - frame.x, box.y + box.height / 2.0 - frame.y)
-  tab.finger_down(css(".zoomable-frame"), x, y)
-  tab.finger_up()
-  wait(1s)
-}
-
 test "on a phone, stepping back and touching the print solves a long chain, all in sight" {
   set_time_limit(400s)
   (width, height) = each((390, 800), (844, 390))
@@ -448,9 +436,9 @@ test "on a phone, stepping back and touching the print solves a long chain, all 
   for (drawing, next) in trail {
     while question(tab) != next {
       expect time_of(tab) > 0 and is_all_in_sight(tab, width, height)
-      box = tab.bounding_box(css(drawing))
-      if is_within(box, picture(tab)) {
-        touch(tab, box)
+      if is_within(tab.bounding_box(css(drawing)), picture(tab)) {
+        press_at(tab, spot_in(tab, css(drawing)), is_touch: true)
+        wait(1s)
         if question(tab) == next { break }
         expect reply(tab).ends_with("Go earlier.") and is_all_in_sight(tab, width, height)
       }
@@ -460,7 +448,7 @@ test "on a phone, stepping back and touching the print solves a long chain, all 
   }
 
   expect tab.is_visible("No wrong picks.") and is_all_in_sight(tab, width, height)
-  expect tab.attribute("Follow closely", "aria-pressed") == "true"
+  expect is_following(tab)
 }
 
 test "on any screen, starting brings the picture, the timeline and a long reply into sight" {

@@ -1,6 +1,6 @@
 import test_tabs { BrowserTab, becomes_true, css, wait }
 import ./helpers {
-  is_within, open_following, open_still, pick_at, scrub, start_inquiry, time_of, window,
+  is_within, label_of, open_following, open_still, pick_at, scrub, start_inquiry, time_of, window,
 }
 import ./rules/inquiry { Figure }
 import ./rules/morning { Morning }
@@ -177,8 +177,7 @@ test "beside the print, the sign keeps up as an inquiry's sentences are added" {
       (Figure.animal(pot), day.chain.spills_at(pot) - 193),
       (Figure.pot(cause), day.chain.spills_at(cause) + 12),
     ] {
-      name = inquiry.name(day, figure)
-      pick_at(tab, time, "{name[..1].upper_ascii()}{name[1..]}")
+      pick_at(tab, time, label_of(day, figure))
     }
 
     signs.push(check_sign(tab, 1366, 650))

@@ -1,6 +1,7 @@
 import test_tabs { BoundingBox, BrowserTab, css, role, wait }
 import ./helpers {
-  framing, is_within, open_following, picture, question, scrub, start_inquiry, time_of,
+  framing, is_following, is_within, open_following, open_still, picture, press_at, question, scrub,
+  spot_in, start_inquiry, the_girl, time_of,
 }
 import ./rules/cast { Animal, Family }
 import ./rules/morning { Morning }
@@ -17,10 +18,6 @@ fn stops(tab: BrowserTab, key: Str, from: Str, to: Str) -> List<Text> {
   }
 
   names
-}
-
-fn is_following(tab: BrowserTab) -> Bool {
-  tab.attribute("Follow closely", "aria-pressed") == "true"
 }
 
 test "in a close-up, Tab stops on just the pot and the girl that are in it, and moves nothing" {
@@ -194,7 +191,7 @@ fn fits(tab: BrowserTab, figure: Figure, drawing: Str) -> Bool {
 
 test "every bystander and animal is drawn inside the room that's allowed for pressing it" {
   set_time_limit(180s)
-  (tab, pot) = (helpers.open_still(), each(1..12))
+  (tab, pot) = (open_still(), each(1..12))
 
   // Between them, the eleven bystanders are seen all through a somersault.
   for cue in [-300, -278, -230, -205 + 2 * pot, -181 + 2 * pot, -73, 110 + 2 * pot, 150] {
@@ -205,59 +202,43 @@ test "every bystander and animal is drawn inside the room that's allowed for pre
 }
 
 test "so is the astrologer" {
-  tab = helpers.open_still()
+  tab = open_still()
   for time in [0, 57, 137, 257, 400, 480] {
     scrub(tab, time)
     expect fits(tab, :astrologer, "[data-pot='0'] .person")
   }
 }
 
-// Presses a point of a drawing, which is given as shares of the width and height of its box.
-fn press_part(tab: BrowserTab, drawing: Str, across: F64, down: F64) {
-  (box, frame) = (tab.bounding_box(css(drawing)), picture(tab))
-  tab.point_at(
-    css(".zoomable-frame"),
-    box.x + across * box.width - frame.x,
-    box.y + down * box.height - frame.y,
-  )
-
-  tab.pointer_down()
-  tab.pointer_up()
-  wait(1s)
-}
-
-fn inquire(seed: Int, from: Int) -> BrowserTab {
-  tab = helpers.open_still("/?seed={seed}")
-  scrub(tab, from)
-  tab.click("Who started it?")
-  tab
-}
-
 test "a peacock's tail is the peacock's, though a piglet is asleep behind it" {
-  tab = inquire(11, 1200)
+  tab = start_inquiry(1200, seed: 11)
   tab.press("j")
   tab.click("The schoolboy")
   scrub(tab, 873)
-  press_part(tab, "[data-animal=piglet] [d^='M-4-7-5-18']", 0.5, 0.6)
+  press_at(tab, spot_in(tab, css("[data-animal=piglet] [d^='M-4-7-5-18']"), 0.5, 0.6))
+  wait(1s)
   expect helpers.reply(tab) == "Not the wild piglet."
-  press_part(tab, "[data-animal=peacock] .green", 0.15, 0.7)
+  press_at(tab, spot_in(tab, css("[data-animal=peacock] .green"), 0.15, 0.7))
+  wait(1s)
   expect question(tab) == "Whose milk drew the peacock?"
 }
 
 test "so is the tip of a mongoose's tail the mongoose's" {
-  tab = inquire(1, 1600)
+  tab = start_inquiry(1600)
   tab.press("j")
   tab.click("The balloon seller")
   scrub(tab, 1274)
-  press_part(tab, "[data-animal=mongoose] [d^='M-46-22Q']", 0.92, 0.15)
+  press_at(tab, spot_in(tab, css("[data-animal=mongoose] [d^='M-46-22Q']"), 0.92, 0.15))
+  wait(1s)
   expect question(tab) == "Whose milk drew the mongoose?"
 }
 
 test "a postman who tumbles in front of a girl takes a press on his face, and she one on her dress" {
-  tab = inquire(8, 2400)
+  tab = start_inquiry(2400, seed: 8)
   scrub(tab, 2176)
-  press_part(tab, "[data-family=fernando] .person:last-of-type [d^='M-7-2H7L17']", 0.5, 0.5)
+  press_at(tab, spot_in(tab, css("[data-family=fernando] {the_girl} [d^='M-7-2H7L17']"), 0.5, 0.5))
+  wait(1s)
   expect tab.has_text(css(".notice"), "It’s too late to tell about Dilini.")
-  press_part(tab, "[data-bystander=postman] .tan", 0.6, 0.15)
+  press_at(tab, spot_in(tab, css("[data-bystander=postman] .tan"), 0.6, 0.15))
+  wait(1s)
   expect question(tab) == "What upset the postman?"
 }

@@ -1,38 +1,17 @@
 import test_tabs { BrowserTab, css, wait }
-import ./helpers { framing, open_following, picture, question, scrub }
-import ./rules/inquiry
+import ./helpers {
+  framing, is_following, label_of, open_following, pick_at, picture, press_at, question, reply,
+  scrub, spot_in, time_of,
+}
 import ./rules/morning { Morning }
 import ./scene/point { Point }
 
 with test_tabs
 
-// Presses a spot of the window, whatever has been scrolled there.
-fn press_at(tab: BrowserTab, spot: Point, is_touch: Bool) {
-  page = tab.bounding_box(css("body"))
-  if is_touch {
-    tab.finger_down(css("body"), spot.x - page.x, spot.y - page.y)
-    tab.finger_up()
-  } else {
-    tab.point_at(css("body"), spot.x - page.x, spot.y - page.y)
-    tab.pointer_down()
-    tab.pointer_up()
-  }
-}
-
 fn press_twice(tab: BrowserTab, spot: Point, is_touch: Bool) {
   press_at(tab, spot, is_touch)
   wait(120ms)
   press_at(tab, spot, is_touch)
-}
-
-// A point of something's box, which is given as shares of its width and height.
-fn spot_in(tab: BrowserTab, target: Str, across: F64 = 0.5, down: F64 = 0.5) -> Point {
-  box = tab.bounding_box(target)
-  Point(box.x + across * box.width, box.y + down * box.height)
-}
-
-fn is_following(tab: BrowserTab) -> Bool {
-  tab.attribute("Follow closely", "aria-pressed") == "true"
 }
 
 test "pressing each answer twice solves an inquiry and goes on following, but the sky still zooms" {
@@ -83,8 +62,7 @@ fn looks(width: Int, height: Int, is_touch: Bool, slips: [Point]) -> List<(Text,
   tab.click("Who started it?")
   var seen = List<(Text, List<F64>, F64)>()
   for (figure, time) in answers(day, 2) {
-    name = inquiry.name(day, figure)
-    label = "{name[..1].upper_ascii()}{name[1..]}"
+    label = label_of(day, figure)
     scrub(tab, time)
     tab.hover(label)
     wait(1s)
@@ -122,12 +100,12 @@ test "a mouse that slips farther between two presses on a right answer still doe
   tab = open_following(1, 1280, 800, is_touch: false)
   scrub(tab, 800)
   tab.click("Who started it?")
-  helpers.pick_at(tab, 650, "The drummer")
+  pick_at(tab, 650, "The drummer")
   scrub(tab, 500)
   wait(1s)
   spot = spot_in(tab, css("[data-animal=cat]"))
-  press_at(tab, spot, false)
-  press_at(tab, spot + Point(16.0, 0.0), false)
+  press_at(tab, spot)
+  press_at(tab, spot + Point(16.0, 0.0))
   wait(1s)
   expect question(tab) == "Whose milk drew the cat?" and is_following(tab)
 }
@@ -141,7 +119,7 @@ test "a wrong figure counts each time that it's pressed, unless its reply has sc
   wait(1s)
   press_twice(tab, spot_in(tab, "The drummer"), false)
   wait(1s)
-  expect helpers.reply(tab) == "Not the drummer." and helpers.time_of(tab) == 342
-  helpers.pick_at(tab, 257, "The astrologer")
+  expect reply(tab) == "Not the drummer." and time_of(tab) == 342
+  pick_at(tab, 257, "The astrologer")
   expect tab.is_visible(tally)
 }

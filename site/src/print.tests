@@ -1,13 +1,10 @@
 import test_tabs { BoundingBox, BrowserTab, css, wait }
 import ./art/looks { Ink }
-import ./helpers { gathering, hearth_of, open_still, paths_of, place_of, scrub, time_of }
+import ./helpers { gathering, hearth_of, open_still, paths_of, place_of, scrub, the_girl, time_of }
 import ./rules/cues
 import ./scene/point { Point }
 
 with test_tabs
-
-// She is the last of her family to be drawn.
-const the_girl = ".person:not(:has(~ .person))"
 
 fn x_of(tab: BrowserTab, selector: Str) -> F64 { place_of(tab, selector).x }
 

@@ -1,5 +1,7 @@
 import test_tabs { BrowserTab, css, wait }
-import ./helpers { gathering, hearth_of, open_still, place_of, scrub, time_of }
+import ./helpers {
+  gathering, hearth_of, open_still, place_of, press_at, scrub, spot_of, the_girl, time_of,
+}
 import ./rules/morning { Morning }
 import ./scene/point { Point }
 
@@ -66,23 +68,15 @@ test "pressing a girl stops the morning, so that her answer can be read" {
   expect time_of(tab) == stopped_at and tab.is_visible("Go to her moment")
 }
 
-fn press_on_print(tab: BrowserTab, at: Point) {
-  tab.point_at(css(".overlay"), at.x, at.y)
-  tab.pointer_down()
-  tab.pointer_up()
-}
-
 test "a press on any girl's face picks her, and one on any pot traces it" {
   set_time_limit(120s)
   (tab, day) = (open_still("/?seed=308"), Morning(308))
   for pot in 0..12 {
     family = day.household(pot).family
-    press_on_print(
-      tab,
-      place_of(tab, "{gathering(day, pot)} .person:last-child") - Point(0.0, 60.0),
-    )
+    face = place_of(tab, "{gathering(day, pot)} {the_girl}") - Point(0.0, 60.0)
+    press_at(tab, spot_of(tab, face))
     expect notice(tab).starts_with("It’s too soon to tell about {family.girl}.")
-    press_on_print(tab, hearth_of(tab, day, pot) - Point(0.0, 35.0))
+    press_at(tab, spot_of(tab, hearth_of(tab, day, pot) - Point(0.0, 35.0)))
     expect tab.texts(css(".narration h2")) == ["Why the {family.surname}s miss it"]
   }
 }

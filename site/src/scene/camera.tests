@@ -1,9 +1,6 @@
 import ../rules/story
 import ./flood
-
-// From the frame beside an inquiry in a square window to that of a phone on its side with the
-// browser's bars showing.
-const shapes = [0.7, 1.15, 1.5, 2.0, 2.5, 3.5]
+import ./helpers { frame_shapes }
 
 fn holds(outer: Area, inner: Area) -> Bool { outer.joined(inner) == outer }
 
@@ -42,7 +39,7 @@ test "wherever the story stops, the shot holds what it tells of" (seed: Int) {
     for line, clause in story.sentence(day, pot) {
       time = clause.best_seen()
       things = told_of(day, pot, line, day.cue(pot, time))
-      for shape in shapes {
+      for shape in frame_shapes {
         shown = shot(day, time, shape)
         expect things.all(thing => holds(shown, thing))
       }
@@ -54,7 +51,7 @@ test "a family is in the shot from when it turns until it's cheering" (seed: Int
   day = Morning(seed)
   things = family_and_pot(layout.yard(day, pot))
   for cue in cues.turns..=cues.cheers + 30 {
-    for shape in shapes {
+    for shape in frame_shapes {
       shown = shot(day, day.chain.spills_at(pot) + cue, shape)
       expect things.all(thing => holds(shown, thing))
     }
@@ -64,7 +61,7 @@ test "a family is in the shot from when it turns until it's cheering" (seed: Int
 test "the shot is a close-up for the whole of each rise" (seed: Int, pot: Pot) {
   day = Morning(seed)
   for cue in cues.rises..=cues.spills {
-    for shape in shapes {
+    for shape in frame_shapes {
       size = shot(day, day.chain.spills_at(pot) + cue, shape).size()
 
       // A very wide frame goes by its height, which is that of one yard and its lane. A tall one
@@ -75,7 +72,7 @@ test "the shot is a close-up for the whole of each rise" (seed: Int, pot: Pot) {
 }
 
 test "the camera glides, and stays on the print" {
-  (day, shape) = (Morning(each(1..6)), shapes[each(0..shapes.size)])
+  (day, shape) = (Morning(each(1..6)), frame_shapes[each(0..frame_shapes.size)])
   for time in 0..clock.end {
     (now, next) = (shot(day, time, shape), shot(day, time + 1, shape))
     expect (next.middle() - now.middle()).length() < 40.0

@@ -1,6 +1,7 @@
 import ../rules/inquiry { Inquiry }
 import ../rules/story
 import ./camera
+import ./helpers { frame_shapes }
 
 // The middle of a figure's body. A bystander's hips rise in a somersault, and sink on sitting.
 fn body_of(day: Morning, figure: Figure, time: Time) -> Point {
@@ -41,10 +42,6 @@ test "any figure's body is in that figure's room alone" (seed: Int, time: Time) 
   for figures in [people, animals, pots] { expect are_all_pressable(Morning(seed), figures, time) }
 }
 
-// From the frame beside an inquiry in a square window to that of a phone on its side with the
-// browser's bars showing.
-const shapes = [0.7, 1.15, 1.5, 2.0, 2.5, 3.5]
-
 // Works back from one pot to the next by "Previous event" alone, and looks at each answer as it's
 // caught. The next pot is caught just where an inquiry into it would begin.
 fn solve_one_mishap(day: Morning, pot: Int) {
@@ -56,7 +53,7 @@ fn solve_one_mishap(day: Morning, pot: Int) {
     if figures.any(figure => case.pick(day, figure, time) == :caught) {
       room = of_figure(day, case.latest, time)
       expect are_all_pressable(day, figures, time)
-      expect shapes.all(shape => camera.shot(day, time, shape).holds(room))
+      expect frame_shapes.all(shape => camera.shot(day, time, shape).holds(room))
     } else {
       time = story.stop_before(day, time)
     }
