@@ -65,36 +65,50 @@ function launch(profile) {
 }
 
 // This runs in the page, and leaves helpers there for the functions that `tab.run` is given.
-async function settleIn() {
+function addHelpers() {
   window.all = selector => [...document.querySelectorAll(selector)];
   window.nextFrame = () => new Promise(requestAnimationFrame);
   window.slider = () => all("[aria-label='Time of morning']")[0];
   window.boxOf = selector => all(selector)[0].getBoundingClientRect().toJSON();
+  window.isInWindow = box => box.left >= 0 && box.right <= innerWidth
+    && box.top >= 0 && box.bottom <= innerHeight;
+  window.overlap = (a, b) => Math.min(a.right, b.right) - Math.max(a.left, b.left) > 0.5
+    && Math.min(a.bottom, b.bottom) - Math.max(a.top, b.top) > 0.5;
+
+  // Painting the print takes most of the time, and it has no say in the layout.
+  window.hidePrint = () => void (all(".print")[0].style.display = "none");
+
+  // This waits for the markup to change, but not for it to be painted, which takes far longer.
+  window.markupChanged = () => scheduler.postTask(() => {}, { priority: "user-blocking" });
 
   // Scrolling, hovering and the page's observers each answer a frame after the last.
   window.settle = async () => {
     for (let frame = 0; frame < 4; frame++) await nextFrame();
   };
 
+  // No pointer makes this click, so it's like a screen reader's.
+  window.click = element => element.dispatchEvent(new MouseEvent("click", { bubbles: true }));
+
   window.press = async name => {
     const isNamed = button => (button.ariaLabel ?? button.textContent) === name;
     const button = all("button, [role=button]").find(isNamed);
     if (!button) throw new Error(`there's no button called ${name}`);
-    button.dispatchEvent(new MouseEvent("click", { bubbles: true }));
+    click(button);
     await nextFrame();
   };
 
-  // This waits for the markup to change, but not for it to be painted, which takes far longer.
   window.scrub = async time => {
     slider().value = time;
     for (const name of ["input", "change"]) {
       slider().dispatchEvent(new Event(name, { bubbles: true }));
     }
-    await scheduler.postTask(() => {}, { priority: "user-blocking" });
+    await markupChanged();
     const shown = () => parseFloat(all(".poured")[0].getAttribute("width")) / 100 * slider().max;
     while (Math.round(shown()) !== time) await nextFrame();
   };
+}
 
+async function stopAtDawn() {
   while (all("[aria-label=Pause]").length === 0) await nextFrame();
   await press("Pause");
   await scrub(0);
@@ -135,7 +149,8 @@ export async function withTab(steps) {
       await send("Emulation.setEmulatedMedia", { features });
       const url = `http://127.0.0.1:${server.address().port}/?seed=${seed}`;
       await Promise.all([browser.next("Page.loadEventFired"), send("Page.navigate", { url })]);
-      await run(settleIn);
+      await run(addHelpers);
+      await run(stopAtDawn);
     }
 
     // Takes a screenshot, which functions in the page can then read with `colorAt(x, y)`.

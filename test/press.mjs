@@ -48,12 +48,10 @@ function printInColors() {
 
 // Describes each press that goes to another figure than it should.
 async function strayPresses() {
-  const drawn = () => scheduler.postTask(() => {}, { priority: "user-blocking" });
   const girls = all(".target").filter(target => !/^The |uncle/.test(target.ariaLabel));
-  const byName = target => target.dispatchEvent(new MouseEvent("click", { bubbles: true }));
 
   // The pointer is never lifted, so that no two presses are a double one.
-  function byPlace(clientX, clientY) {
+  function clickAt(clientX, clientY) {
     const under = document.elementFromPoint(clientX, clientY);
     const place = { bubbles: true, clientX, clientY, pointerId: 1, pointerType: "mouse" };
     for (const type of ["pointerdown", "pointercancel"]) under.dispatchEvent(new PointerEvent(type, place));
@@ -62,13 +60,13 @@ async function strayPresses() {
 
   // What the page says of a press, after another girl's answer has replaced the last.
   async function answerTo(steps, meant) {
-    byName(girls.find(girl => girl !== meant));
-    await drawn();
+    click(girls.find(girl => girl !== meant));
+    await markupChanged();
     const [lastReply] = all(".reply");
     steps();
-    await drawn();
+    await markupChanged();
     const [reply] = all(".reply"), [kept] = all(".target[aria-pressed=true]");
-    if (kept) byName(kept);
+    if (kept) click(kept);
     return kept?.ariaLabel ?? (reply !== lastReply ? reply : all(".notice p")[0]).textContent;
   }
 
@@ -97,8 +95,8 @@ async function strayPresses() {
   document.adoptedStyleSheets[0].replaceSync(".layers { opacity: 0 }");
   const strays = [], answers = new Map();
   for (const [x, y, target] of presses) {
-    if (!answers.has(target)) answers.set(target, await answerTo(() => byName(target), target));
-    const answer = await answerTo(() => byPlace(x, y), target);
+    if (!answers.has(target)) answers.set(target, await answerTo(() => click(target), target));
+    const answer = await answerTo(() => clickAt(x, y), target);
     if (answer !== answers.get(target)) strays.push(`${target.ariaLabel} at ${x}, ${y}: ${answer}`);
   }
 
@@ -113,8 +111,8 @@ async function goOnToNextQuestion() {
   for (;;) {
     await press("Previous event");
     for (const suspect of all(".target").slice(0, -12)) {
-      suspect.dispatchEvent(new MouseEvent("click", { bubbles: true }));
-      await scheduler.postTask(() => {}, { priority: "user-blocking" });
+      click(suspect);
+      await markupChanged();
       if (asked() !== before) return;
     }
   }

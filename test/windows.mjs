@@ -2,25 +2,10 @@
 import assert from "node:assert/strict";
 import { setTimeout } from "node:timers/promises";
 import { withTab } from "./chromium.mjs";
+import sizes from "./windows.json" with { type: "json" };
 
-// These take in both sides of each limit, and of each size at which style.css changes the layout.
-const windows = [
-  [320, 200], [320, 479], [360, 330], [479, 300], [480, 200], [567, 320], [567, 479], [900, 319],
-  [320, 480], [320, 543], [320, 544], [375, 553], [559, 480], [560, 480], [575, 500], [575, 544],
-  [568, 320], [568, 479], [576, 499], [576, 500], [576, 544], [895, 500], [895, 544], [895, 736],
-  [896, 320], [896, 499], [896, 500], [896, 575], [896, 576], [1400, 500], [1000, 1001],
-];
-
-// This runs in the page, and leaves more helpers there.
-function settleIn() {
-  window.isInWindow = box => box.left >= 0 && box.right <= innerWidth
-    && box.top >= 0 && box.bottom <= innerHeight;
-  window.overlap = (a, b) => Math.min(a.right, b.right) - Math.max(a.left, b.left) > 0.5
-    && Math.min(a.bottom, b.bottom) - Math.max(a.top, b.top) > 0.5;
-
-  // Painting the print takes most of the time, and it has no say in the layout.
-  all(".print")[0].style.display = "none";
-}
+// The page tests in site/src/windows.tests read this too, and say what it has to hold.
+export const windows = Object.values(sizes.layouts).flat();
 
 // Going to another morning and back is far quicker than a reload.
 async function startAfresh() {
@@ -44,14 +29,14 @@ export async function checkEveryWindow(findFaults) {
 
   async function check(tab, [width, height], isTouch, isFirst) {
     await tab.resize(width, height, isTouch);
-    if (isFirst) await tab.open(1).then(() => tab.run(settleIn));
+    if (isFirst) await tab.open(1).then(() => tab.run(() => hidePrint()));
     assert.equal(await tab.run(() => matchMedia("(pointer: coarse)").matches), isTouch);
     await tab.run(startAfresh);
     return tab.run(findFaults, height >= 480 || (width >= 568 && height >= 320));
   }
 
   // A window that stalls gets one more try in a new browser. One that has a fault never does.
-  for (const isTouch of [false, true]) {
+  async function checkAll(isTouch) {
     const left = [...windows];
     while (left.length > 0) {
       await withTab(async tab => {
@@ -72,5 +57,6 @@ export async function checkEveryWindow(findFaults) {
     }
   }
 
+  await Promise.all([checkAll(false), checkAll(true)]);
   assert.equal(faults.length, 0, faults.join("\n"));
 }
