@@ -1,6 +1,6 @@
 // Opens the built site in Chromium, for the scripts beside this file. They check what a page test
-// can't ask about: the colors on the screen, the whole of the markup at once, a moving picture, and
-// scroll bars that take up room.
+// can't ask about: the colors on the screen, the whole of the markup at once, a moving picture,
+// scroll bars that take up room, and other keyboards.
 import { spawn } from "node:child_process";
 import { once } from "node:events";
 import { mkdtemp, readFile, rm } from "node:fs/promises";
@@ -170,8 +170,7 @@ export async function withTab(steps) {
     }
 
     // This is a real key, unlike an event that's made in the page, so it moves the focus.
-    async function pressTab() {
-      const key = { key: "Tab", code: "Tab", windowsVirtualKeyCode: 9 };
+    async function pressKey(key) {
       for (const type of ["keyDown", "keyUp"]) await send("Input.dispatchKeyEvent", { type, ...key });
     }
 
@@ -181,7 +180,7 @@ export async function withTab(steps) {
       await run(() => settle());
     }
 
-    await steps({ run, open, resize, photograph, pressTab, pointAt });
+    await steps({ run, open, resize, photograph, pressKey, pointAt });
   } finally {
     await browser.stop();
     server.close();

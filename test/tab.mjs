@@ -36,7 +36,7 @@ function endGlide() {
 await withTab(async tab => {
   async function tabThroughPicture(when) {
     await tab.run(() => (stops.length = 0, all(".zoomable-frame")[0].focus()));
-    do await tab.pressTab();
+    do await tab.pressKey({ key: "Tab", code: "Tab", windowsVirtualKeyCode: 9 });
     while (await tab.run(() => document.activeElement.matches(".target")));
     const outside = await tab.run(() => {
       return stops.filter(stop => !stop.wasInPicture).map(({ target }) => target.ariaLabel);

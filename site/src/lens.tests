@@ -1,4 +1,4 @@
-import test_tabs { BoundingBox, BrowserTab, becomes_true, css, wait }
+import test_tabs { BoundingBox, BrowserTab, becomes_true, css, open_blank_tab, wait }
 import ./helpers {
   framing, gathering, is_all_in_sight, is_following, is_within, open_following, open_still, picture,
   press_at, question, reply, scrub, spot_in, the_girl, time_of, window,
@@ -42,6 +42,14 @@ test "following keeps the pot that's going in the frame, and a second press show
   expect is_in_frame(tab, "herath") and not is_in_frame(tab, "weerasinghe")
   tab.click("Follow closely")
   expect is_in_frame(tab, "herath") and is_in_frame(tab, "weerasinghe")
+}
+
+test "the page opens following in a window under 500 pixels tall, even with a mouse" {
+  height = each(499, 500)
+  tab = open_blank_tab()
+  tab.resize(1093, height)
+  tab.visit("/")
+  expect is_following(tab) == (height == 499)
 }
 
 test "zooming by hand takes over from following" {

@@ -49,6 +49,19 @@ test "stepping back stops at the same 48 events as stepping on" {
   }
 }
 
+test "the story ends at 5017, and the last step goes on to eight and stays there" {
+  tab = open_still()
+  scrub(tab, 5016)
+  expect tab.has_text(css(".sentence"), "the Fernandos’ yard")
+  scrub(tab, 5017)
+  expect tab.texts(css(".sentence"))[0].starts_with("The luck counts whether you see it or not")
+  scrub(tab, 4759)
+  for (button, time) in [("Next event", 5400), ("Next event", 5400), ("Previous event", 4759)] {
+    tab.click(button)
+    expect time_of(tab) == time
+  }
+}
+
 test "J, K and L work the buttons" {
   tab = open_still()
   tab.press("l")

@@ -1,7 +1,7 @@
 import test_tabs { BrowserTab, css, wait }
 import ./helpers {
-  framing, is_following, label_of, open_following, pick_at, picture, press_at, question, reply,
-  scrub, spot_in, time_of,
+  framing, is_following, is_within, label_of, open_following, pick_at, picture, press_at, question,
+  reply, scrub, spot_in, time_of,
 }
 import ./rules/morning { Morning }
 import ./scene/point { Point }
@@ -122,4 +122,52 @@ test "a wrong figure counts each time that it's pressed, unless its reply has sc
   expect reply(tab) == "Not the drummer." and time_of(tab) == 342
   pick_at(tab, 257, "The astrologer")
   expect tab.is_visible(tally)
+}
+
+// An inquiry into the Gamages, with the picture following.
+fn follow_the_gamages() -> BrowserTab {
+  tab = open_following(1, 1280, 800, is_touch: false)
+  scrub(tab, 2800)
+  tab.click("Who started it?")
+  tab
+}
+
+test "two quick presses on the right figure too late get its reply, and aren't wrong picks" {
+  set_time_limit(120s)
+  tab = follow_the_gamages()
+  before = framing(tab)
+  press_twice(tab, spot_in(tab, "The schoolboy"), false)
+  wait(1s)
+  expect reply(tab) == "Yes, but catch them in the act. Go earlier."
+  expect framing(tab) == before and is_following(tab)
+  pick_at(tab, 2658, "The schoolboy")
+  pick_at(tab, 2538, "The wild piglet")
+  pick_at(tab, 342, "The Weerasinghes’ pot")
+  pick_at(tab, 257, "The astrologer")
+  expect tab.is_visible("No wrong picks.")
+}
+
+test "a second after a right answer, a press on the same spot counts" {
+  set_time_limit(120s)
+  tab = follow_the_gamages()
+  scrub(tab, 2538)
+  spot = spot_in(tab, "The schoolboy")
+  for next in ["What upset the schoolboy?", "Whose milk drew the wild piglet?"] {
+    press_at(tab, spot)
+    wait(1s)
+    expect question(tab) == next and is_following(tab)
+  }
+}
+
+test "a load counts as its owner while it's carried, and as nobody once it's loose" {
+  set_time_limit(120s)
+  tab = follow_the_gamages()
+  kite = css(".load [d^='M0-26 21-7']")
+  for (time, answer) in [(2453, "Yes, but catch them in the act. Go later."), (2658, "")] {
+    scrub(tab, time)
+    expect is_within(tab.bounding_box(kite), picture(tab))
+    press_at(tab, spot_in(tab, kite))
+    wait(1s)
+    expect reply(tab) == answer and question(tab) == "Who distracted the Gamages?"
+  }
 }

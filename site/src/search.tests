@@ -1,6 +1,6 @@
 import test_tabs { BrowserTab, css, wait }
 import ./helpers {
-  gathering, hearth_of, open_still, place_of, press_at, scrub, spot_of, the_girl, time_of,
+  gathering, hearth_of, open_still, pick_at, place_of, press_at, scrub, spot_of, the_girl, time_of,
 }
 import ./rules/morning { Morning }
 import ./scene/point { Point }
@@ -57,6 +57,30 @@ test "pressing her too soon or too late wins nothing, but offers the right momen
   tab.click("Go to her moment")
   tab.press_in(witness, "enter")
   expect tab.is_visible("Kumari saw it.")
+}
+
+test "a girl answers on the print, and once she's found, only she opens the prize, at any time" {
+  set_time_limit(120s)
+  tab = open_still()
+  speech = css(".overlay .speech")
+  for (time, words) in [
+    (100, "It’s not ready yet!"),
+    (5000, "Happy New Year!"),
+    (2700, "I saw it! I saw it!"),
+  ] {
+    pick_at(tab, time, witness)
+    expect tab.texts(speech) == [words]
+
+    // Otherwise the next press would make a double one, and zoom in.
+    wait(1s)
+  }
+
+  tab.click("Back to the village")
+  pick_at(tab, 100, "Hiruni Weerasinghe")
+  expect tab.texts(speech) == ["It’s not ready yet!"] and tab.count(css(".prize")) == 0
+  expect tab.texts(css(".notice h2")) == ["You found her"]
+  tab.click(witness)
+  expect tab.is_visible("Kumari saw it.") and time_of(tab) == 100
 }
 
 test "pressing a girl stops the morning, so that her answer can be read" {

@@ -110,6 +110,14 @@ test "the keyboard traces a pot with Enter, and lets go with Escape" {
   expect links_traced(tab) == 0
 }
 
+test "Space keeps a pot's trace, and Space again lets go of it" {
+  tab = open_still()
+  tab.press_in(third_pot, "space")
+  expect links_traced(tab) == 3 and tab.attribute(third_pot, "aria-pressed") == "true"
+  tab.press("space")
+  expect links_traced(tab) == 0 and tab.attribute(third_pot, "aria-pressed") == "false"
+}
+
 test "a finger traces a pot with one tap, and lets go with the cross" {
   tab = open_blank_tab()
   tab.add_touch_screen()

@@ -1,7 +1,8 @@
 // How the page is laid out in windows of many sizes.
 import json { Json }
-import test_tabs { BrowserTab, css, open_blank_tab }
-import ./helpers { is_following, open_following, open_still }
+import test_tabs { BrowserTab, css, open_blank_tab, wait }
+import ./helpers { is_following, is_within, open_following, open_still, picture, scrub, window }
+import ./scene/point { Point }
 
 with test_tabs
 
@@ -77,4 +78,46 @@ test "the paper reaches the bottom of a screen that's taller than what's on the 
   tab = open_still()
   tab.resize(width, height)
   expect tab.bounding_box(css("body")).height >= F64(height)
+}
+
+test "in one column, the title comes before the picture from 544 pixels, and else after the story" {
+  height = each(544, 543)
+  tab = open_following(1, 375, height)
+  (title, story) = (tab.bounding_box(css("h1")), tab.bounding_box(css("aside")))
+  expect (title.y + title.height <= picture(tab).y) == (height == 544)
+  expect (title.y >= story.y + story.height) == (height == 543)
+}
+
+test "beside the print, the footer is inside the window from 576 pixels, and else below it" {
+  tab = open_still()
+  tab.resize(1093, 575)
+  expect tab.bounding_box("Another morning").y >= 575.0
+  tab.resize(1093, 576)
+  expect is_within(tab.bounding_box("Another morning"), window(1093, 576))
+}
+
+fn picture_size(tab: BrowserTab) -> Point { Point(picture(tab).width, picture(tab).height) }
+
+test "on a phone on its side, the picture keeps an inquiry's size until another morning" {
+  set_time_limit(120s)
+  tab = open_following(1, 844, 390)
+  first = picture_size(tab)
+  scrub(tab, 2800)
+  tab.tap("Who started it?")
+  wait(1s)
+  narrowed = picture_size(tab)
+  expect narrowed.x < first.x
+  for button in ["Give up", "Stop tracing"] {
+    tab.tap(button)
+    wait(1s)
+    expect picture_size(tab) == narrowed and not tab.is_visible(button)
+  }
+
+  // The cross is cut off by the window's foot, so the tap scrolled down to it.
+  tab.scroll_by("Time of morning", 0.0, -3000.0)
+  wait(1s)
+  (invitation, frame) = (tab.bounding_box("Who started it?"), picture(tab))
+  expect invitation.x >= frame.x + frame.width and is_within(invitation, window(844, 390))
+  tab.tap("Another morning")
+  expect picture_size(tab) == first
 }
