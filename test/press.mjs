@@ -24,7 +24,7 @@ function printInColors() {
     ]),
     ...all(".gathering").flatMap(family => [
       [new RegExp(`${family.dataset.family}s’ pot`, "i"), [family.querySelector(".hearth")]],
-      [new RegExp(`${family.dataset.family}$`, "i"), [[...family.querySelectorAll(".person")].pop()]],
+      [new RegExp(`${family.dataset.family}$`, "i"), [family.querySelector(".girl")]],
     ]),
   ];
 

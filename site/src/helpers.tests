@@ -111,9 +111,6 @@ pub fn gathering(day: Morning, pot: Int) -> Text {
   "[data-family={day.household(pot).family.name}]"
 }
 
-// This goes after a selector for her family. She is the last of them to be drawn.
-pub const the_girl = ".person:not(:has(~ .person))"
-
 // Reads "X Y".
 fn point_in(text: Str) -> Point? {
   (x, y) = text.cut(' ')

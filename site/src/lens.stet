@@ -4,6 +4,7 @@ import page { Rect }
 import extra/zoomable { Zoom, Zoomable }
 import ./overlay { Overlay }
 import ./player
+import ./pressing
 import ./print { Print }
 import ./scene/area { Area }
 import ./scene/camera
@@ -38,15 +39,13 @@ fn show_all() {
   @followed = none
 }
 
-// Two quick picks near each other look like a double press, which zooms in as the pointer lifts.
-// So while one is down on a suspect, this has the zoom to put back, and whether it was followed.
-var held: (Zoom, Bool)? = none
+// How the picture was at some moment, to put back with `restore`.
+pub type Snapshot { zoom: Zoom, is_followed: Bool }
 
-pub fn hold_zoom() { @held = (@zoom, @is_following) }
+pub fn snapshot() -> Snapshot { Snapshot { zoom: @zoom, is_followed: @is_following } }
 
-fn release_zoom() {
-  (kept, was_following) = @held.take() else return
-  if was_following { follow() } else { @zoom = kept }
+pub fn restore(earlier: Snapshot) {
+  if earlier.is_followed { follow() } else { @zoom = earlier.zoom }
 }
 
 // What the frame held when Tab was last pressed, and what it was about to hold. The two differ
@@ -123,9 +122,9 @@ pub view Lens() {
     id="picture"
     class="block"
     class.following={@is_following}
-    on.pointermove={if @held is not none { hold_zoom() }}
-    on.pointerup={release_zoom()}
-    on.pointercancel={@held = none}
+    on.pointermove={pressing.move()}
+    on.pointerup={pressing.lift()}
+    on.pointercancel={pressing.cancel()}
   >
     <Zoomable label="The village" fills most={6.0} zoom={edit @zoom}>
       <div class="layers">

@@ -1,7 +1,7 @@
 import test_tabs { BoundingBox, BrowserTab, becomes_true, css, open_blank_tab, wait }
 import ./helpers {
   framing, gathering, is_all_in_sight, is_following, is_within, open_following, open_still, picture,
-  press_at, question, reply, scrub, spot_in, the_girl, time_of, window,
+  press_at, question, reply, scrub, spot_in, time_of, window,
 }
 import ./rules/cues
 import ./rules/morning { Morning }
@@ -135,7 +135,7 @@ test "no button lies over the picture or another button, on any screen" {
 test "on a phone, the girl is large enough to make out as her milk rises, and to press" {
   tab = open_following(1, 390, 800, is_touch: each(true, false))
   scrub(tab, 2700)
-  girl = tab.bounding_box(css("[data-family=gamage] {the_girl}"))
+  girl = tab.bounding_box(css("[data-family=gamage] .girl"))
   expect girl.width >= 35.0 and girl.height >= 49.4 and shows(tab, "[data-family=gamage]")
   tab.click("Kumari Gamage")
   expect tab.is_visible("Kumari saw it.")

@@ -1,7 +1,6 @@
 // A clear sheet over the print, for whatever can be pointed at and whatever that brings up.
 import ./art/marks { Speech }
 import ./art/thread { Veil }
-import ./lens
 import ./player
 import ./pressing { Subject }
 import ./print { Layer }
@@ -20,12 +19,7 @@ import ./tracing
 
 // Tab only stops on a target that's wholly in each of `tab_bounds`.
 pub view Overlay(tab_bounds: [Area]) {
-  <Layer
-    class="overlay"
-    role="presentation"
-    on.pointerdown={pressing.aim(event)}
-    on.click={if pressing.seen_by(event) is some(subject) { pressing.press(subject, click: event) }}
-  >
+  <Layer class="overlay" role="presentation" on.click={pressing.click(event)}>
     if not tracing.pots.is_empty() { <Veil day={player.day} pots={tracing.pots}/> }
     if search.guess is some(guess) { <Reply guess={guess}/> }
 
@@ -50,7 +44,6 @@ view Suspects(figures: [Figure], tab_bounds: [Area]) {
       subject={:suspect(figure)}
       area={targets.share_of(@rooms[i], @rooms)}
       is_tab_stop={is_inside(@rooms[i], tab_bounds)}
-      on.pointerdown={lens.hold_zoom()}
     />
   }
 }
@@ -97,18 +90,18 @@ view Reply(guess: Guess) {
   <Speech at={yard.girl() - Point(0.0, 112.0)} facing={yard.facing} words={reply(guess.verdict)}/>
 }
 
-// The room round a drawing, which takes the keys and any press that's on no drawing. SVG has no
+// The room round a drawing, which takes the keys and stands for it in a near miss. SVG has no
 // buttons. Enter's default is prevented, or it would also press whatever gets the focus.
 view Target(subject: Subject, area: Area, is_tab_stop: Bool, ...rect) {
   <rect
     class="target"
     role="button"
+    data-subject={subject.key()}
     x={area.top_left.x}
     y={area.top_left.y}
     width={area.size().x}
     height={area.size().y}
     tabindex={if is_tab_stop { 0 } else { -1 }}
-    on.click={if pressing.seen_by(event) is none { pressing.press(subject, click: event) }}
     on.keydown.enter.prevent={pressing.press(subject)}
     on.keydown.space.prevent={pressing.press(subject)}
     ...

@@ -1,7 +1,7 @@
 import test_tabs { BoundingBox, BrowserTab, css, role, wait }
 import ./helpers {
   framing, is_following, is_within, open_following, open_still, picture, press_at, question, scrub,
-  spot_in, start_inquiry, the_girl, time_of,
+  spot_in, start_inquiry, time_of,
 }
 import ./rules/cast { Animal, Family }
 import ./rules/morning { Morning }
@@ -235,7 +235,7 @@ test "so is the tip of a mongoose's tail the mongoose's" {
 test "a postman who tumbles in front of a girl takes a press on his face, and she one on her dress" {
   tab = start_inquiry(2400, seed: 8)
   scrub(tab, 2176)
-  press_at(tab, spot_in(tab, css("[data-family=fernando] {the_girl} [d^='M-7-2H7L17']"), 0.5, 0.5))
+  press_at(tab, spot_in(tab, css("[data-family=fernando] .girl [d^='M-7-2H7L17']"), 0.5, 0.5))
   wait(1s)
   expect tab.has_text(css(".notice"), "It’s too late to tell about Dilini.")
   press_at(tab, spot_in(tab, css("[data-bystander=postman] .tan"), 0.6, 0.15))

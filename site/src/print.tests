@@ -1,6 +1,6 @@
 import test_tabs { BoundingBox, BrowserTab, css, wait }
 import ./art/looks { Ink }
-import ./helpers { gathering, hearth_of, open_still, paths_of, place_of, scrub, the_girl, time_of }
+import ./helpers { gathering, hearth_of, open_still, paths_of, place_of, scrub, time_of }
 import ./rules/cues
 import ./scene/point { Point }
 
@@ -11,7 +11,7 @@ fn x_of(tab: BrowserTab, selector: Str) -> F64 { place_of(tab, selector).x }
 // How many of a family are drawn facing their pot. Someone who faces left is drawn mirrored.
 fn facing_pot(tab: BrowserTab, family: Str) -> Int {
   facing_left = tab.count(css("{family} .person[transform*='scale(-']"))
-  is_pot_left = x_of(tab, "{family} .hearth") < x_of(tab, "{family} {the_girl}")
+  is_pot_left = x_of(tab, "{family} .hearth") < x_of(tab, "{family} .girl")
   if is_pot_left { facing_left } else { tab.count(css("{family} .person")) - facing_left }
 }
 
@@ -24,7 +24,7 @@ test "every family is drawn watching, and only one child still is when the milk 
     scrub(tab, day.chain.spills_at(pot) - 100)
     expect facing_pot(tab, family) == day.household(pot).relatives.size + 1
     expect tab.count(css("{family} .froth")) == 0
-    girl = css("{family} {the_girl}")
+    girl = css("{family} .girl")
     as_she_watched = tab.attribute(girl, "transform")
     scrub(tab, day.chain.spills_at(pot) - 20)
     expect facing_pot(tab, family) == (if pot == day.witness { 1 } else { 0 })
@@ -84,7 +84,7 @@ test "each load is drawn behind the family that it distracts, with its owner on 
   for pot in 1..12 {
     scrub(tab, day.chain.spills_at(pot))
     load = x_of(tab, "[data-pot='{pot}'] .load[data-state=crossing]")
-    girl = x_of(tab, "{gathering(day, pot)} {the_girl}")
+    girl = x_of(tab, "{gathering(day, pot)} .girl")
     hearth = x_of(tab, "{gathering(day, pot)} .hearth")
     expect min(load, hearth) < girl < max(load, hearth) and (load - hearth).abs() < 220.0
     expect tab.count(css("[data-pot='{pot}'] .bystander[data-state=fallen]")) == 1
@@ -102,7 +102,7 @@ test "the astrologer starts, hurries over, and speaks from behind the first fami
   seed = each(1, 2, 3)
   (tab, family) = (open_still("/?seed={seed}"), gathering(Morning(seed), 0))
   (his_part, astrologer) = (".commotion[data-pot='0']", ".commotion[data-pot='0'] > .person")
-  (start, girl) = (x_of(tab, astrologer), x_of(tab, "{family} {the_girl}"))
+  (start, girl) = (x_of(tab, astrologer), x_of(tab, "{family} .girl"))
   expect tab.count(css("{his_part} :is(.animal, .load, [data-face=gasp])")) == 0
   tab.click("The first steam of the year alerts the astrologer,")
   expect tab.count(css("{astrologer} [data-face=gasp]")) == 1 and x_of(tab, astrologer) == start
@@ -228,7 +228,7 @@ test "a family's house, pool and targets are all where that family is drawn" {
   for pot in 0..12 {
     family = day.household(pot).family
     hearth = tab.bounding_box(css("{gathering(day, pot)} .hearth"))
-    girl = tab.bounding_box(css("{gathering(day, pot)} {the_girl}"))
+    girl = tab.bounding_box(css("{gathering(day, pot)} .girl"))
     name = tab.bounding_box(css(".nameplate", text: family.surname))
     expect (name.x - hearth.x).hypot(name.y - hearth.y) < 3.0 * hearth.width
     expect pools[pot].overlaps(hearth)

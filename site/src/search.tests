@@ -1,6 +1,6 @@
 import test_tabs { BrowserTab, css, wait }
 import ./helpers {
-  gathering, hearth_of, open_still, pick_at, place_of, press_at, scrub, spot_of, the_girl, time_of,
+  gathering, hearth_of, open_still, pick_at, place_of, press_at, scrub, spot_of, time_of,
 }
 import ./rules/morning { Morning }
 import ./scene/point { Point }
@@ -97,7 +97,7 @@ test "a press on any girl's face picks her, and one on any pot traces it" {
   (tab, day) = (open_still("/?seed=308"), Morning(308))
   for pot in 0..12 {
     family = day.household(pot).family
-    face = place_of(tab, "{gathering(day, pot)} {the_girl}") - Point(0.0, 60.0)
+    face = place_of(tab, "{gathering(day, pot)} .girl") - Point(0.0, 60.0)
     press_at(tab, spot_of(tab, face))
     expect notice(tab).starts_with("It’s too soon to tell about {family.girl}.")
     press_at(tab, spot_of(tab, hearth_of(tab, day, pot) - Point(0.0, 35.0)))

@@ -1,6 +1,6 @@
 // How the inquiry into who started it is going.
 import ./player
-import ./rules/inquiry { Figure, Inquiry }
+import ./rules/inquiry { Figure, Inquiry, Verdict }
 import ./tracing
 
 pub var open: Inquiry? = none
@@ -22,9 +22,9 @@ pub fn begin() {
   @has_inquired = true
 }
 
-// Returns whether it was the right figure, in the act or not.
-pub fn pick(figure: Figure) -> Bool {
-  var going_on = @open else return false
+// There's no verdict unless an inquiry is open.
+pub fn pick(figure: Figure) -> Verdict? {
+  var going_on = try @open
   player.pause()
   verdict = going_on.pick(player.day, figure, player.time)
   @reply = inquiry.reply(player.day, figure, verdict)
@@ -35,7 +35,7 @@ pub fn pick(figure: Figure) -> Bool {
     @concluded = going_on
   }
 
-  verdict != :wrong
+  verdict
 }
 
 pub fn close() {

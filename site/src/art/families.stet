@@ -1,4 +1,4 @@
-// A family gathered at its hearth.
+// A family gathered at its hearth. pressing.stet finds its pot and its girl by their classes.
 import ../rules/cast { Member }
 import ../rules/chain { Pot }
 import ../rules/clock { Time }
@@ -33,6 +33,7 @@ pub view Gathering(day: Morning, pot: Pot, yard: Yard, time: Time, has_halo: Boo
         facing={yard.facing}
         look={looks.of_member(@family, member)}
         pose={pose.at_hearth(day.mood(pot, member, time), cue, i + pot)}
+        is_girl={member == :girl}
       />
     }
     if cues.family(cue) == :distracted { <Exclamation at={yard.at(-98.0, -104.0)}/> }

@@ -1,4 +1,4 @@
-// What goes wrong in the lane.
+// What goes wrong in the lane. pressing.stet finds each figure by its pot and its class.
 import ../rules/cast { Animal, Bystander }
 import ../rules/chain { Pot }
 import ../rules/clock { Time }

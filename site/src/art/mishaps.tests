@@ -171,6 +171,6 @@ test "her print has the load that turned her family's heads" {
 test "each family has just one small girl in plaits, with nobody drawn over her" {
   tab = open_still("/?seed={each(1, 308)}")
   plaits = "[d*='M-11-19Q']"
-  expect tab.count(css(plaits)) == 12
-  expect tab.count(css(".gathering .person[transform$=' 0.8)']:last-child {plaits}")) == 12
+  expect tab.count(css(plaits)) == 12 and tab.count(css(".girl")) == 12
+  expect tab.count(css(".gathering .girl[transform$=' 0.8)']:last-child {plaits}")) == 12
 }

@@ -5,9 +5,10 @@ import ../scene/point { Point }
 import ./looks { Clothes, Hair, Ink, Look }
 import ./pose { Arm, Expression, Pose }
 
-pub view Person(at: Point, facing: F64, look: Look, pose: Pose) {
+pub view Person(at: Point, facing: F64, look: Look, pose: Pose, is_girl: Bool = false) {
   <g
     class="person"
+    class.girl={is_girl}
     transform={placed(
       at,
       facing: if pose.is_turned { -facing } else { facing },
