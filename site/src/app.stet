@@ -2,13 +2,14 @@ import icons { Icon }
 import widgets/shortcuts { Command }
 import widgets/tooltips
 import ./foothold { Foothold }
-import ./lens { Lens }
 import ./narration { Narration }
 import ./player
 import ./prize { Notice, Prize }
 import ./question { Invitation, Question }
 import ./search
+import ./sheet { Sheet }
 import ./sleuthing
+import ./tab_stops
 import ./timeline { Timeline }
 import ./tracing
 
@@ -36,7 +37,7 @@ view Page() {
   <main
     class.inquired={sleuthing.has_inquired}
     on.keydown={
-      if event.key == "Tab" { lens.bound_tab() }
+      if event.key == "Tab" { tab_stops.measure() }
       if @keys.press(event, commands) is some(shortcut) { run(shortcut) }
     }
   >
@@ -51,7 +52,7 @@ view Page() {
           "milk to boil over for luck. " <b>"Drag the froth"</b> " to see how that goes."
         </p>
       </header>
-      <div class="sheet"><Lens/></div>
+      <Sheet/>
       <Timeline/>
     </div>
     <aside><Question/><Narration/><Invitation/><Notice/></aside>

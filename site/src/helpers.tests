@@ -4,6 +4,12 @@ import ./rules/morning { Morning }
 import ./scene/layout
 import ./scene/point { Point }
 
+// Screens that people have, for checks that are too slow to make in each of test/windows.json.
+const upright_phones: List<(Int, Int)> = [(320, 568), (390, 800)]
+pub const sideways_phones: List<(Int, Int)> = [(568, 320), (844, 390), (932, 430)]
+const larger_screens: List<(Int, Int)> = [(820, 1180), (1180, 820), (1280, 800), (1366, 640)]
+pub const screens = upright_phones + sideways_phones + larger_screens
+
 pub fn open_still(address: Str = "/") -> BrowserTab {
   tab = open_tab(address)
   tab.set_frame_rate(5)
@@ -100,6 +106,8 @@ pub fn is_all_in_sight(tab: BrowserTab, width: Int, height: Int) -> Bool {
     is_within(part, window(width, height)) and parts.count(other => other.overlaps(part)) == 1
   })
 }
+
+pub fn buttons(tab: BrowserTab) -> List<BoundingBox> { tab.bounding_boxes(css("button")) }
 
 // Where the print lies in its frame, and how large, however far the page has scrolled.
 pub fn framing(tab: BrowserTab) -> List<F64> {

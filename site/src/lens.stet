@@ -2,17 +2,11 @@
 import icons { Icon }
 import page { Rect }
 import extra/zoomable { Zoom, Zoomable }
-import ./overlay { Overlay }
 import ./player
-import ./pressing
-import ./print { Print }
 import ./scene/area { Area }
 import ./scene/camera
 import ./scene/layout
 import ./scene/point { Point }
-import ./search
-import ./sleuthing
-import ./tracing
 
 var zoom = Zoom()
 
@@ -21,7 +15,7 @@ var frame_shape = layout.width / layout.height
 
 // The last zoom that following chose. Once someone pans or zooms away from it, following stops.
 var followed: Zoom? = none
-live is_following = @followed == @zoom
+pub live is_following = @followed == @zoom
 
 fn follow() {
   shot = camera.shot(player.day, player.time, @frame_shape)
@@ -48,15 +42,12 @@ pub fn restore(earlier: Snapshot) {
   if earlier.is_followed { follow() } else { @zoom = earlier.zoom }
 }
 
-// What the frame held when Tab was last pressed, and what it was about to hold. The two differ
-// while a zoom by hand is still gliding.
-var tab_bounds: List<Area> = []
-
-// Call this as Tab goes down, which is before the browser moves the focus.
-pub fn bound_tab() {
+// What the frame holds, and what it's about to hold. The two differ while a zoom by hand is still
+// gliding.
+pub fn framed() -> List<Area> {
   frame = page.rect(".zoomable-frame") else panic("the frame is always drawn")
   print = page.rect(".layers") else panic("the print is always drawn")
-  @tab_bounds = [framed_now(frame, print), framed_at_rest(frame)]
+  [framed_now(frame, print), framed_at_rest(frame)]
 }
 
 fn framed_now(frame: Rect, print: Rect) -> Area {
@@ -86,28 +77,13 @@ task let_go {
   @followed = none
 }
 
-// On a small screen, reaching a line of the story can scroll the picture out of sight.
-task keep_on_screen {
-  restart on player.stops_made
-
-  if @is_following and player.stops_made > 0 { Window.scroll_into_view("picture") }
-}
-
-// The button that began the inquiry has gone, and on a phone it was far below the picture.
-task turn_to_inquiry {
-  run while sleuthing.open is not none
-
-  Window.focus_match(".zoomable-frame", 0)
-  Window.scroll_to("picture")
-}
-
 // On a phone, the whole village is too small to make out a face.
 task begin_close_on_phones {
   (width, height) = Window.size()
   if min(width, height) < 500 { follow() }
 }
 
-pub view Lens() {
+pub view Lens(children: view(), ...div) {
   task measure_frame {
     run while @is_following
 
@@ -118,24 +94,9 @@ pub view Lens() {
     })
   }
 
-  <div
-    id="picture"
-    class="block"
-    class.following={@is_following}
-    on.pointermove={pressing.move()}
-    on.pointerup={pressing.lift()}
-    on.pointercancel={pressing.cancel()}
-  >
+  <div class="block" class.following={@is_following} ...>
     <Zoomable label="The village" fills most={6.0} zoom={edit @zoom}>
-      <div class="layers">
-        <Print
-          day={player.day}
-          time={player.time}
-          traced={if sleuthing.open is some(open) { open.solved } else { tracing.pots }}
-          is_found={search.is_found}
-        />
-        <Overlay tab_bounds={@tab_bounds}/>
-      </div>
+      <div class="layers">children()</div>
     </Zoomable>
     <button
       class="follow"

@@ -1,23 +1,16 @@
-import test_tabs { BoundingBox, BrowserTab, becomes_true, css, open_blank_tab, wait }
+import test_tabs { BrowserTab, css, open_blank_tab, wait }
 import ./helpers {
-  framing, gathering, is_all_in_sight, is_following, is_within, open_following, open_still, picture,
-  press_at, question, reply, scrub, spot_in, time_of, window,
+  buttons, framing, gathering, is_all_in_sight, is_following, is_within, open_following, open_still,
+  picture, press_at, question, reply, screens, scrub, sideways_phones, spot_in, time_of, window,
 }
 import ./rules/cues
 import ./rules/morning { Morning }
 
 with test_tabs
 
-const upright_phones: List<(Int, Int)> = [(320, 568), (390, 800)]
-const sideways_phones: List<(Int, Int)> = [(568, 320), (844, 390), (932, 430)]
-const larger_screens: List<(Int, Int)> = [(820, 1180), (1180, 820), (1280, 800), (1366, 640)]
-const screens = upright_phones + sideways_phones + larger_screens
-
 fn is_in_frame(tab: BrowserTab, family: Str) -> Bool {
   tab.bounding_box(css("[data-family={family}] .hearth")).overlaps(picture(tab))
 }
-
-fn buttons(tab: BrowserTab) -> List<BoundingBox> { tab.bounding_boxes(css("button")) }
 
 // Whether all that matches is wholly in the picture, and clear of the buttons.
 fn shows(tab: BrowserTab, selector: Str) -> Bool {
@@ -271,58 +264,6 @@ test "in the smallest window, the prize opens at its top, and scrolling reaches 
   expect tab.bounding_boxes(css(".prize button")).all(button => is_within(button, prize))
 }
 
-test "a stop brings back a close-up that has been scrolled off the screen" {
-  tab = open_following(1, 844, 390)
-  scrub(tab, 2700)
-  tab.hover("Another morning")
-  expect picture(tab).y < -100.0
-  tab.click(each("The Weerasinghes’ milk draws a wild piglet,", "Next event", "Previous event"))
-  expect becomes_true(2s, () => is_within(picture(tab), window(844, 390)))
-}
-
-test "going to a girl's moment brings her back onto the screen" {
-  tab = open_following(1, 844, 390)
-  scrub(tab, 2600)
-  tab.click("Kumari Gamage")
-  tab.hover("Another morning")
-  tab.click("Go to her moment")
-  expect time_of(tab) == 2727
-  expect becomes_true(2s, () => is_within(picture(tab), window(844, 390)))
-}
-
-// This goes by the buttons that it finds, so it covers one that's added later.
-test "whichever button in the words moves the morning, the close-up is then on the screen" {
-  set_time_limit(180s)
-  ((width, height), is_tracing) = each(((320, 568), false), ((568, 320), true))
-  tab = open_following(1, width, height)
-  if is_tracing { tab.press_in("The Weerasinghes’ pot", "enter") }
-  scrub(tab, 2600)
-  tab.press_in("Kumari Gamage", "enter")
-
-  var jumps = 0
-  for label in tab.texts(css("aside button")) {
-    if label.is_empty() { continue }
-    scrub(tab, 2600)
-    tab.press_in("Kumari Gamage", "enter")
-    tab.hover("Another morning")
-    tab.click(label)
-    if time_of(tab) == 2600 { continue }
-    jumps += 1
-    expect becomes_true(2s, () => is_within(picture(tab), window(width, height)))
-  }
-
-  expect jumps >= 5
-}
-
-test "a stop doesn't scroll the page unless following is on" {
-  tab = open_following(1, 844, 390)
-  tab.click("Follow closely")
-  tab.hover("Another morning")
-  tab.click("who hurries over from next door")
-  wait(2s)
-  expect picture(tab).y < -100.0
-}
-
 test "a moment is framed the same however it's reached" {
   set_time_limit(120s)
   tab = open_following(1, 390, 800)
@@ -457,20 +398,4 @@ test "on a phone, stepping back and touching the print solves a long chain, all 
 
   expect tab.is_visible("No wrong picks.") and is_all_in_sight(tab, width, height)
   expect is_following(tab)
-}
-
-test "on any screen, starting brings the picture, the timeline and a long reply into sight" {
-  set_time_limit(120s)
-  sizes = screens + [(800, 600)]
-  (width, height) = sizes[each(0..sizes.size)]
-  tab = open_following(1, width, height)
-  tab.click("Follow closely")
-  scrub(tab, 330)
-  tab.hover("Another morning")
-  tab.click("Who started it?")
-  wait(1s)
-  expect is_all_in_sight(tab, width, height) and tab.is_focused("The village")
-  tab.press_in("The astrologer", "enter")
-  expect reply(tab).ends_with("Go earlier.") and is_all_in_sight(tab, width, height)
-  expect not buttons(tab).any(button => button.overlaps(picture(tab)))
 }

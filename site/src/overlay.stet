@@ -15,26 +15,26 @@ import ./scene/point { Point }
 import ./scene/targets
 import ./search { Guess }
 import ./sleuthing
+import ./tab_stops
 import ./tracing
 
-// Tab only stops on a target that's wholly in each of `tab_bounds`.
-pub view Overlay(tab_bounds: [Area]) {
+pub view Overlay() {
   <Layer class="overlay" role="presentation" on.click={pressing.click(event)}>
     if not tracing.pots.is_empty() { <Veil day={player.day} pots={tracing.pots}/> }
     if search.guess is some(guess) { <Reply guess={guess}/> }
 
     // The girls' rooms lie on top, so that a near miss of one is never a wrong pick.
     if sleuthing.open is some(open) {
-      <Suspects figures={open.suspects(player.day)} tab_bounds={tab_bounds}/>
+      <Suspects figures={open.suspects(player.day)}/>
     }
     for pot in 0..plots.count {
-      if sleuthing.open is none { <PotTarget pot={pot} tab_bounds={tab_bounds}/> }
-      <GirlTarget pot={pot} tab_bounds={tab_bounds}/>
+      if sleuthing.open is none { <PotTarget pot={pot}/> }
+      <GirlTarget pot={pot}/>
     }
   </Layer>
 }
 
-view Suspects(figures: [Figure], tab_bounds: [Area]) {
+view Suspects(figures: [Figure]) {
   live rooms = figures.map(figure => targets.of_figure(player.day, figure, player.time))
 
   for i, figure in figures key figure {
@@ -43,16 +43,12 @@ view Suspects(figures: [Figure], tab_bounds: [Area]) {
       aria-label="{name[..1].upper_ascii()}{name[1..]}"
       subject={:suspect(figure)}
       area={targets.share_of(@rooms[i], @rooms)}
-      is_tab_stop={is_inside(@rooms[i], tab_bounds)}
+      is_tab_stop={tab_stops.allows(@rooms[i])}
     />
   }
 }
 
-fn is_inside(area: Area, tab_bounds: [Area]) -> Bool {
-  tab_bounds.all(bounds => bounds.holds(area))
-}
-
-view PotTarget(pot: Pot, tab_bounds: [Area]) {
+view PotTarget(pot: Pot) {
   area = targets.of_pot(layout.yard(player.day, pot))
 
   <Target
@@ -60,20 +56,20 @@ view PotTarget(pot: Pot, tab_bounds: [Area]) {
     aria-pressed={tracing.pinned == pot}
     subject={:pot(pot)}
     area={area}
-    is_tab_stop={is_inside(area, tab_bounds)}
+    is_tab_stop={tab_stops.allows(area)}
     on.pointerenter={if not event.touch { tracing.point_at(pot) }}
     on.pointerleave={tracing.point_at(none)}
   />
 }
 
-view GirlTarget(pot: Pot, tab_bounds: [Area]) {
+view GirlTarget(pot: Pot) {
   (area, family) = (targets.of_girl(layout.yard(player.day, pot)), player.day.household(pot).family)
 
   <Target
     aria-label="{family.girl} {family.surname}"
     subject={:girl(pot)}
     area={area}
-    is_tab_stop={is_inside(area, tab_bounds)}
+    is_tab_stop={tab_stops.allows(area)}
   />
 }
 
