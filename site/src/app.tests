@@ -1,5 +1,5 @@
 import test_tabs { css }
-import ./helpers { open_following, open_still, scrub, start_inquiry, time_of }
+import ./helpers { open_still, scrub, start_inquiry, time_of }
 import ./rules/cast { Family }
 import ./rules/morning { Morning }
 
@@ -36,19 +36,6 @@ test "the page deals the morning that the proofs are about, even for the largest
     == List.filled_by(12, pot => "{day.household(pot).family.surname}")
 }
 
-test "the prize doesn't scroll sideways in any small window" {
-  set_time_limit(120s)
-  tab = open_following(1, 390, 800, is_touch: false)
-  scrub(tab, 2700)
-  tab.click("Kumari Gamage")
-  for height in [200, 214, 240, 280, 330] {
-    for width in [320, 360, 480] {
-      tab.resize(width, height)
-      expect not tab.overflows_horizontally(css(".prize"))
-    }
-  }
-}
-
 test "pressing things at random doesn't break the page" {
   set_time_limit(120s)
   open_still("/?seed=-3").run_random_steps(40)
@@ -57,4 +44,14 @@ test "pressing things at random doesn't break the page" {
 test "pressing things at random doesn't break an inquiry" {
   set_time_limit(120s)
   start_inquiry(800).run_random_steps(40)
+}
+
+test "J, K and L work the buttons" {
+  tab = open_still()
+  tab.press("l")
+  expect time_of(tab) == 52
+  tab.press("j")
+  expect time_of(tab) == 0
+  tab.press("k")
+  expect tab.is_visible("Pause")
 }

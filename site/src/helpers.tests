@@ -71,6 +71,8 @@ pub fn start_inquiry(time: Int, seed: Int = 1) -> BrowserTab {
   tab
 }
 
+pub fn notice(tab: BrowserTab) -> Text { tab.texts(css(".notice p")).join("") }
+
 // This only sees words that a screen reader would be told of.
 pub fn question(tab: BrowserTab) -> Text { tab.texts(css("[role=status] .question")).join("") }
 
@@ -86,6 +88,11 @@ pub fn pick_at(tab: BrowserTab, time: Int, figure: Str) {
   scrub(tab, time)
   tab.click(figure)
 }
+
+// In the first morning she's Kumari Gamage, of the middle row, whose pot spills at 7:15.
+pub const witness = "Kumari Gamage"
+
+pub fn find_her(tab: BrowserTab) { pick_at(tab, 2700, witness) }
 
 pub fn picture(tab: BrowserTab) -> BoundingBox { tab.bounding_box(css(".zoomable-frame")) }
 
@@ -108,6 +115,14 @@ pub fn is_all_in_sight(tab: BrowserTab, width: Int, height: Int) -> Bool {
 }
 
 pub fn buttons(tab: BrowserTab) -> List<BoundingBox> { tab.bounding_boxes(css("button")) }
+
+// Whether all that matches is wholly in the picture, and clear of the buttons.
+pub fn shows(tab: BrowserTab, selector: Str) -> Bool {
+  (frame, covers) = (picture(tab), buttons(tab))
+  tab.bounding_boxes(css(selector)).all(box => {
+    is_within(box, frame) and not covers.any(cover => cover.overlaps(box))
+  })
+}
 
 // Where the print lies in its frame, and how large, however far the page has scrolled.
 pub fn framing(tab: BrowserTab) -> List<F64> {

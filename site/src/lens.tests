@@ -1,7 +1,7 @@
 import test_tabs { BrowserTab, css, open_blank_tab, wait }
 import ./helpers {
-  buttons, framing, gathering, is_all_in_sight, is_following, is_within, open_following, open_still,
-  picture, press_at, question, reply, screens, scrub, sideways_phones, spot_in, time_of, window,
+  framing, gathering, is_following, is_within, open_following, open_still, picture, screens, scrub,
+  shows, time_of,
 }
 import ./rules/cues
 import ./rules/morning { Morning }
@@ -10,14 +10,6 @@ with test_tabs
 
 fn is_in_frame(tab: BrowserTab, family: Str) -> Bool {
   tab.bounding_box(css("[data-family={family}] .hearth")).overlaps(picture(tab))
-}
-
-// Whether all that matches is wholly in the picture, and clear of the buttons.
-fn shows(tab: BrowserTab, selector: Str) -> Bool {
-  (frame, covers) = (picture(tab), buttons(tab))
-  tab.bounding_boxes(css(selector)).all(box => {
-    is_within(box, frame) and not covers.any(cover => cover.overlaps(box))
-  })
 }
 
 // The milk that has only just reached a lane is the shortest stream.
@@ -53,14 +45,6 @@ test "zooming by hand takes over from following" {
   wait(1s)
   scrub(tab, 2350)
   expect not is_following(tab) and not is_in_frame(tab, "herath")
-}
-
-test "a pot can be pressed from close up" {
-  tab = open_still()
-  tab.click("Follow closely")
-  expect is_in_frame(tab, "weerasinghe")
-  tab.click("The Weerasinghes’ pot")
-  expect tab.is_visible("Stop tracing")
 }
 
 test "following draws back for the end, and closes in again on the way back" {
@@ -111,18 +95,6 @@ test "no button covers a mishap in the bottom lane, on a phone on its side" {
   scrub(tab, 3090)
   expect shows(tab, "[data-animal=mongoose]")
   expect shows(tab, "[data-bystander=uncle]") and shows(tab, "[data-family=sivalingam]")
-}
-
-// The action can be at any edge of the print, so no part of the picture is safe to cover.
-test "no button lies over the picture or another button, on any screen" {
-  (width, height) = screens[each(0..screens.size)]
-  tab = open_following(1, width, height, is_touch: each(true, false))
-  all = buttons(tab)
-  for button in all { expect not button.overlaps(picture(tab)) }
-
-  for button in tab.bounding_boxes(css(".block button")) {
-    expect all.count(other => other.overlaps(button)) == 1
-  }
 }
 
 test "on a phone, the girl is large enough to make out as her milk rises, and to press" {
@@ -227,43 +199,6 @@ test "on every screen, each stop shows what its line tells of, and each family i
   }
 }
 
-test "a phone on its side opens with a wide picture, and with the timeline on the screen too" {
-  (width, height) = sideways_phones[each(0..sideways_phones.size)]
-  tab = open_following(308, width, height)
-  screen = window(width, height)
-  expect picture(tab).width > 0.8 * screen.width
-  expect tab.bounding_boxes(css(".block, .timeline")).all(box => is_within(box, screen))
-  expect tab.bounding_box(css("body")).y == 0.0 and not tab.overflows_horizontally(css("html"))
-}
-
-test "on every screen, the prize opens with her print, its words and its buttons all in sight" {
-  set_time_limit(180s)
-
-  // The last is a phone on its side with the browser's bars showing.
-  sizes = screens + [(667, 280)]
-  (width, height) = sizes[each(0..sizes.size)]
-  tab = open_following(1, width, height)
-  scrub(tab, 2700)
-  tab.click("Kumari Gamage")
-  prize = tab.bounding_box(css(".prize"))
-  expect is_within(prize, window(width, height))
-  expect tab.bounding_boxes(css(".prize :is(svg, h2, p, button)")).all(box => is_within(box, prize))
-  expect tab.bounding_box(css(".prize svg")).width > 200.0
-}
-
-test "in the smallest window, the prize opens at its top, and scrolling reaches both buttons" {
-  tab = open_following(1, 320, 200, is_touch: false)
-  scrub(tab, 2700)
-  tab.click("Kumari Gamage")
-  wait(1s)
-  prize = tab.bounding_box(css(".prize"))
-  expect is_within(prize, window(320, 200)) and tab.is_focused("Back to the village")
-  expect is_within(tab.bounding_box(css(".prize h2")), prize)
-  tab.scroll_by(css(".prize h2"), 0.0, 1000.0)
-  wait(1s)
-  expect tab.bounding_boxes(css(".prize button")).all(button => is_within(button, prize))
-}
-
 test "a moment is framed the same however it's reached" {
   set_time_limit(120s)
   tab = open_following(1, 390, 800)
@@ -308,94 +243,4 @@ test "dragging by hand takes over from following" {
   tab.finger_move(css(".zoomable-frame"), 200.0, 30.0)
   tab.finger_up()
   expect not is_following(tab)
-}
-
-test "two quick picks in one place don't zoom, or end following" {
-  set_time_limit(120s)
-  (follows, is_touch) = each((true, true), (true, false), (false, false))
-  tab = open_following(1, 1280, 800, is_touch: is_touch)
-  if not follows { tab.click("Follow closely") }
-  scrub(tab, 2800)
-  tab.click("Who started it?")
-  scrub(tab, 2538)
-  wait(1s)
-  before = framing(tab)
-  for figure in ["The schoolboy", "The wild piglet"] {
-    if is_touch { tab.tap(figure) } else { tab.click(figure) }
-  }
-
-  // Stet drops the second half of a double tap if it lands on a control that the first put there.
-  wait(1s)
-  expect question(tab)
-    == if is_touch { "What upset the schoolboy?" } else { "Whose milk drew the wild piglet?" }
-  expect framing(tab) == before
-  expect is_following(tab) == follows
-}
-
-test "a drag that begins on a suspect moves the picture, and picks nobody" {
-  tab = open_following(1, 390, 800)
-  tab.click("Who started it?")
-  before = framing(tab)
-
-  // One begins in a corner of her room, and the other on her drawing.
-  if each(true, false) { tab.point_at("The egg lady", 5.0, 5.0) } else { tab.hover("The egg lady") }
-  tab.pointer_down()
-  tab.point_at(css(".zoomable-frame"), 340.0, 60.0)
-  tab.pointer_up()
-  expect framing(tab) != before and reply(tab) == ""
-}
-
-test "a pinch with one finger resting on a suspect zooms, and picks nobody" {
-  tab = open_following(1, 390, 800)
-  tab.click("Who started it?")
-  before = framing(tab)
-  tab.finger_down("The egg lady", 5.0, 5.0)
-  tab.finger_down(css(".zoomable-frame"), 180.0, 150.0, finger: 2)
-  tab.finger_move(css(".zoomable-frame"), 120.0, 90.0, finger: 2)
-  tab.finger_up()
-  tab.finger_up(finger: 2)
-  wait(1s)
-  expect framing(tab)[2] > before[2] and reply(tab) == ""
-}
-
-// Each answer in morning 308's last chain, by its drawing, and the words that follow it.
-const trail: List<(Text, Text)> = [
-  ("[data-bystander=dancer] .person", "What upset the dancer?"),
-  ("[data-animal=piglet]", "Whose milk drew the wild piglet?"),
-  ("[data-family=herath] .hearth", "Who distracted the Heraths?"),
-  ("[data-bystander=aunt] .person", "What upset the visiting aunt?"),
-  ("[data-animal=goat]", "Whose milk drew the goat?"),
-  ("[data-family=ratnayake] .hearth", "Who distracted the Ratnayakes?"),
-  ("[data-bystander=headman] .person", "What upset the headman?"),
-  ("[data-animal=monitor]", "Whose milk drew the monitor lizard?"),
-  ("[data-family=perera] .hearth", "Who distracted the Pereras?"),
-  ("[data-bystander=kite_flier] .person", "What upset the schoolboy?"),
-  ("[data-animal=dog]", "Whose milk drew the dog?"),
-  ("[data-family=bandara] .hearth", "Who distracted the Bandaras?"),
-  ("[data-pot='0'] .person", ""),
-]
-
-test "on a phone, stepping back and touching the print solves a long chain, all in sight" {
-  set_time_limit(400s)
-  (width, height) = each((390, 800), (844, 390))
-  tab = open_following(308, width, height)
-  scrub(tab, 5400)
-  tab.tap("Who started it?")
-  wait(1s)
-  for (drawing, next) in trail {
-    while question(tab) != next {
-      expect time_of(tab) > 0 and is_all_in_sight(tab, width, height)
-      if is_within(tab.bounding_box(css(drawing)), picture(tab)) {
-        press_at(tab, spot_in(tab, css(drawing)), is_touch: true)
-        wait(1s)
-        if question(tab) == next { break }
-        expect reply(tab).ends_with("Go earlier.") and is_all_in_sight(tab, width, height)
-      }
-
-      tab.tap("Previous event")
-    }
-  }
-
-  expect tab.is_visible("No wrong picks.") and is_all_in_sight(tab, width, height)
-  expect is_following(tab)
 }

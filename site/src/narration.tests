@@ -62,16 +62,6 @@ test "the story ends at 5017, and the last step goes on to eight and stays there
   }
 }
 
-test "J, K and L work the buttons" {
-  tab = open_still()
-  tab.press("l")
-  expect time_of(tab) == 52
-  tab.press("j")
-  expect time_of(tab) == 0
-  tab.press("k")
-  expect tab.is_visible("Pause")
-}
-
 const more = "More of the trace below"
 
 test "a long trace shows that there's more until its end is in sight, and a short one doesn't" {

@@ -1,7 +1,10 @@
 // How the page is laid out in windows of many sizes.
 import json { Json }
 import test_tabs { BrowserTab, css, open_blank_tab, wait }
-import ./helpers { is_following, is_within, open_following, open_still, picture, scrub, window }
+import ./helpers {
+  buttons, is_following, is_within, open_following, open_still, picture, screens, scrub,
+  sideways_phones, window,
+}
 import ./scene/point { Point }
 
 with test_tabs
@@ -120,4 +123,25 @@ test "on a phone on its side, the picture keeps an inquiry's size until another 
   expect invitation.x >= frame.x + frame.width and is_within(invitation, window(844, 390))
   tab.tap("Another morning")
   expect picture_size(tab) == first
+}
+
+// The action can be at any edge of the print, so no part of the picture is safe to cover.
+test "no button lies over the picture or another button, on any screen" {
+  (width, height) = screens[each(0..screens.size)]
+  tab = open_following(1, width, height, is_touch: each(true, false))
+  all = buttons(tab)
+  for button in all { expect not button.overlaps(picture(tab)) }
+
+  for button in tab.bounding_boxes(css(".block button")) {
+    expect all.count(other => other.overlaps(button)) == 1
+  }
+}
+
+test "a phone on its side opens with a wide picture, and with the timeline on the screen too" {
+  (width, height) = sideways_phones[each(0..sideways_phones.size)]
+  tab = open_following(308, width, height)
+  screen = window(width, height)
+  expect picture(tab).width > 0.8 * screen.width
+  expect tab.bounding_boxes(css(".block, .timeline")).all(box => is_within(box, screen))
+  expect tab.bounding_box(css("body")).y == 0.0 and not tab.overflows_horizontally(css("html"))
 }
