@@ -59,7 +59,7 @@
 .in-blue { stroke: var(--blue) }
 .limb { stroke: var(--tan); stroke-width: 3.8 }
 .limb-edge { stroke-width: 6.8 }
-.rings { stroke-width: 6; stroke-dasharray: 1.5 6; stroke-linecap: butt }
+.ridges { stroke-width: 6; stroke-dasharray: 1.5 6; stroke-linecap: butt }
 
 .nameplate {
   fill: var(--straw);
@@ -72,7 +72,7 @@
 .speech { fill: var(--black); stroke: none; font: italic bold 18px var(--font-sans); text-anchor: middle }
 .wake { stroke: var(--yellow); stroke-width: 4; stroke-dasharray: 9 11 }
 
-.mark { fill: var(--turquoise); fill-rule: evenodd; stroke-width: 4 }
+.ring { fill: var(--turquoise); fill-rule: evenodd; stroke-width: 4 }
 
 .thread { stroke: var(--yellow); stroke-width: 7 }
 .thread-edge { stroke-width: 12 }

@@ -435,7 +435,7 @@ dialog.prize {
   .block { width: 100%; height: 100% }
   .timeline { flex-direction: column-reverse; align-items: stretch; gap: 0.6rem }
   .trough { margin-inline: -0.4rem }
-  .marker > * { scale: 0.68 }
+  .timeline-pot > * { scale: 0.68 }
   .clock { margin-left: auto }
   .seal { top: -0.6rem; left: -0.5rem }
 }

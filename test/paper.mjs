@@ -5,7 +5,7 @@ import { withTab } from "./chromium.mjs";
 
 const spilt = ".pool, .runnel, .stream";
 const inPots = [".hearth > ellipse", ".froth > path"];
-const onTimeline = [".poured", ".grip", ".marker > path + path"];
+const onTimeline = [".poured", ".grip", ".timeline-pot > path + path"];
 const kindsOfMilk = [...spilt.split(", "), ...inPots, ...onTimeline];
 const ground = ".print rect.indigo";
 

@@ -4,7 +4,7 @@ import assert from "node:assert/strict";
 import { withTab } from "./chromium.mjs";
 
 async function pointAtFirstPot() {
-  const { x, y, width, height } = all(".marker .orange")[0].getBoundingClientRect();
+  const { x, y, width, height } = all(".timeline-pot .orange")[0].getBoundingClientRect();
   const place = { clientX: x + width / 2, clientY: y + height / 2 };
   slider().dispatchEvent(new PointerEvent("pointermove", { bubbles: true, ...place }));
   while (all(".pot-tip").length === 0) await nextFrame();

@@ -119,29 +119,6 @@ test "a line about an animal shows it, though the last pot to go was far away" {
   expect shows(tab, "[data-animal={animal}]") and shows_newest_stream(tab)
 }
 
-test "on a phone, a line about an animal shows all of its mark, at least 30 pixels across" {
-  (seed, from, line, time, animal, family) = each(
-    (1, 2700, "The Weerasinghes’ milk draws a wild piglet,", 2453, "piglet", "herath"),
-    (807, 1500, "The Sivalingams’ milk draws a peacock,", 1280, "peacock", "sivalingam"),
-  )
-
-  tab = open_following(seed, 390, 800)
-  scrub(tab, from)
-  tab.click(line)
-  mark = tab.bounding_box(css(".mark"))
-  expect time_of(tab) == time and is_within(tab.bounding_box(css("[data-animal={animal}]")), mark)
-  expect shows(tab, ".mark, [data-family={family}]") and min(mark.width, mark.height) >= 30.0
-}
-
-// No shot is wider than the whole village.
-test "on a phone, a mark is 30 pixels across even with the whole village showing" {
-  tab = open_following(1, 390, 800)
-  scrub(tab, 2453)
-  tab.click("Follow closely")
-  mark = tab.bounding_box(css(".mark"))
-  expect shows(tab, ".gathering") and min(mark.width, mark.height) >= 30.0
-}
-
 test "stepping shows the elephant and the monkey, framed the same on the way back" {
   set_time_limit(120s)
   tab = open_following(1, 1280, 800, is_touch: false)
@@ -173,7 +150,7 @@ fn told_of(day: Morning, pot: Int, line: Int) -> Text {
   (family, mishap) = (gathering(day, pot), "[data-pot='{pot}']")
   if pot == 0 { return "{mishap}, {family}" }
   match line {
-    0 => "{mishap} .animal, .mark"
+    0 => "{mishap} .animal, .ring"
     1 => "{mishap} :is(.animal, .bystander)"
     2 => "{mishap} .load, {family}"
     else => family

@@ -11,7 +11,7 @@ const fernandos = "7:49 a.m.: the Fernandos, thanks to a peacock and the egg lad
 
 // This goes by the drawing, and not by the room that the page allows for it.
 fn drawn(tab: BrowserTab, pot: Int) -> BoundingBox {
-  tab.bounding_boxes(css(".marker .orange"))[pot]
+  tab.bounding_boxes(css(".timeline-pot .orange"))[pot]
 }
 
 fn middle_of(tab: BrowserTab, pot: Int) -> Point {

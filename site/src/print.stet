@@ -3,7 +3,8 @@ import ./art/families { Gathering }
 import ./art/ground { Ground, Margin }
 import ./art/houses { Homestead }
 import ./art/milk { Milk }
-import ./art/mishaps { Commotion, CulpritsMark }
+import ./art/mishaps { Commotion }
+import ./art/ring { Ring }
 import ./art/sky { Horizon, Sky }
 import ./art/tank { Ducks, Tank }
 import ./art/thread { Thread }
@@ -28,7 +29,7 @@ pub view Print(day: Morning, time: Time, traced: [Pot], is_found: Bool) {
       <Margin/>
     </Layer>
     <Layer>
-      for pot in 0..plots.count { <CulpritsMark day={day} pot={pot} time={time}/> }
+      for pot in 0..plots.count { <Ring day={day} pot={pot} time={time}/> }
       for pot, yard in @yards key pot {
         has_halo = is_found and pot == day.witness
         <Gathering day={day} pot={pot} yard={yard} time={time} has_halo={has_halo}/>

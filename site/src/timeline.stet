@@ -76,7 +76,7 @@ view Trough() {
     <rect class="milk poured" y="8" width={percent(player.time)} height="44"/>
     for pot in 0..plots.count {
       spills_at = player.day.chain.spills_at(pot)
-      <svg class="marker" x={percent(spills_at)} y="34">
+      <svg class="timeline-pot" x={percent(spills_at)} y="34">
         // This is what can be pointed at, and has room for the froth.
         <rect class="line unlined" data-room={pot} x="-14" y="-19" width="28" height="31"/>
         if tracing.pots.has(pot) { <circle class="yellow traced" cy="-4" r="19"/> }

@@ -38,8 +38,8 @@ test "the trough fills as far as the froth, and the pots behind it have boiled o
   expect tab.attribute(css(".poured"), "width") == "25.00%"
 
   // The first pot goes 330 seconds into the morning's 5,400.
-  expect tab.attribute(css(".poured + .marker"), "x") == "6.11%"
-  expect tab.count(css(".marker")) == 12 and tab.count(css(".marker .milk")) == 3
+  expect tab.attribute(css(".poured + .timeline-pot"), "x") == "6.11%"
+  expect tab.count(css(".timeline-pot")) == 12 and tab.count(css(".timeline-pot .milk")) == 3
 }
 
 test "the arrow keys nudge the froth, and stop at the ends" {

@@ -24,7 +24,7 @@ test "pointing at a pot traces it back to the astrologer, until the pointer leav
 
   expect tab.texts(css(".step")) == ["3", "2", "1"]
     and tab.texts(css(".medal[data-pot='2']")) == ["3"]
-  expect links_traced(tab) == 3 and tab.count(css(".marker .traced")) == 3
+  expect links_traced(tab) == 3 and tab.count(css(".timeline-pot .traced")) == 3
   tab.hover(css("h1"))
   expect links_traced(tab) == 0 and tab.is_visible("0 of 12 pots boiled over")
 }
@@ -40,7 +40,7 @@ fn number_in(tab: BrowserTab, selector: Str, attribute: Str) -> F64 {
   (tab.attribute(css(selector), attribute) else "").to_float() else panic("it isn't a number")
 }
 
-test "a trace's thread, numbers, veil, markers and words are all for the pots in its chain" {
+test "a trace's thread, numbers, veil, timeline and words are all for the pots in its chain" {
   set_time_limit(120s)
   seed = each(1, 308)
   (tab, day) = (open_still("/?seed={seed}"), Morning(seed))
@@ -68,7 +68,7 @@ test "a trace's thread, numbers, veil, markers and words are all for the pots in
       hole = "mask :nth-child({i + 1} of ellipse)"
       expect (Point(number_in(tab, hole, "cx"), number_in(tab, hole, "cy")) - hearth).length()
         < 60.0
-      expect tab.count(css(":nth-child({pot + 1} of .marker) .traced")) == 1
+      expect tab.count(css(":nth-child({pot + 1} of .timeline-pot) .traced")) == 1
     }
   }
 }

@@ -104,7 +104,7 @@ fn grass() -> Text {
 }
 
 fn swept_earth(yard: Yard) -> Text {
-  edge = carve.ring(yard.at(0.0, 2.0), Point(204.0, 88.0), 28, angle => {
+  edge = carve.oval(yard.at(0.0, 2.0), Point(204.0, 88.0), 28, angle => {
     1.04 - 0.06 * (4.0 * angle).cos() + 0.035 * (5.0 * angle + yard.middle.y).sin()
   })
 

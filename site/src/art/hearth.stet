@@ -60,7 +60,7 @@ view Froth(cue: Cue) {
     <path
       class="milk"
       d={carve.scallops(
-        carve.ring(middle, radius, 11, angle => 1.0 + 0.07 * (3.0 * angle + F64(cue) / 6.0).sin())
+        carve.oval(middle, radius, 11, angle => 1.0 + 0.07 * (3.0 * angle + F64(cue) / 6.0).sin())
       )}
     />
     for bubble in 0..5 {

@@ -63,7 +63,7 @@ pub fn Load.tilt(self, piece: Int, cue: Cue) -> F64 {
 // This fades from 1 to 0 as the load comes to rest.
 fn liveliness(cue: Cue) -> F64 { 1.0 - smooth(progress(cue, cues.spills, cues.lands)) }
 
-const kokis = carve.scallops(carve.ring(Point {}, Point(11.0, 11.0), 8, _ => 1.0))
+const kokis = carve.scallops(carve.oval(Point {}, Point(11.0, 11.0), 8, _ => 1.0))
 const spokes = "M-20 0H20M0-20V20M-14-14 14 14M-14 14 14-14"
 
 // One piece of a load, with its middle at the origin.

@@ -2,7 +2,6 @@
 import math { pi }
 import ../scene/carve { placed }
 import ../scene/point { Point }
-import ../scene/routes { mark_radius }
 import ../scene/timing { arc, cycle, slowing }
 
 pub view Snore(at: Point, time: Int) {
@@ -60,19 +59,6 @@ pub view Shower(at: Point, age: F64) {
       d={star}
     />
   }
-}
-
-const petals = carve.scallops(round_mark(18, 9.0))
-const opening = carve.outline(round_mark(36, 23.0))
-
-fn round_mark(count: Size, inset: F64) -> List<Point> {
-  carve.ring(Point {}, Point(1.0, 1.0) * (mark_radius - inset), count, _ => 1.0)
-}
-
-// A ring of lotus petals, in an ink of its own. The ink shows on dark ground, and the key line on
-// milk.
-pub view Mark(at: Point) {
-  <path class="mark" transform={placed(at)} d={petals + opening}/>
 }
 
 pub view Halo(at: Point) {

@@ -49,7 +49,7 @@ view Pool(yard: Yard, radius: F64, salt: Int) {
 
 fn shore(middle: Point, radius: F64, salt: Int) -> List<Point> {
   twist = F64(salt) * 2.1
-  carve.ring(middle, Point(radius, radius * 0.48), 60, angle => {
+  carve.oval(middle, Point(radius, radius * 0.48), 60, angle => {
     1.0
       + 0.09 * (3.0 * angle + twist).sin()
       + 0.09 * (7.0 * angle - twist).sin()

@@ -12,7 +12,7 @@ import ../scene/timing { cycle, progress }
 import ./animals { Beast }
 import ./loads { Piece }
 import ./looks
-import ./marks { Bang, Exclamation, Mark, Snore, Speech, Stars }
+import ./marks { Bang, Exclamation, Snore, Speech, Stars }
 import ./people { Person }
 import ./pose
 
@@ -30,15 +30,6 @@ pub view Commotion(day: Morning, pot: Pot, yard: Yard, time: Time) {
       <Astrologer yard={yard} cue={cue}/>
     }
   </g>
-}
-
-// This is printed before any of the figures, so that it can't hide one.
-pub view CulpritsMark(day: Morning, pot: Pot, time: Time) {
-  cue = day.cue(pot, time)
-
-  if cues.is_marked(cue) and day.chain.cause(pot) is some(cause) {
-    <Mark at={routes.mark(layout.crossing(day, cause, pot), cue)}/>
-  }
 }
 
 view Culprit(animal: Animal, crossing: Crossing, cue: Cue) {

@@ -6,10 +6,10 @@ import ../helpers { gathering, open_still, place_of, scrub }
 
 with test_tabs
 
-// `marks` are selectors, which each match some part of the figure.
-data Likeness { words: Text, marks: List<Text> }
+// `strokes` are selectors, which each match some part of the figure.
+data Likeness { words: Text, strokes: List<Text> }
 
-fn Likeness.new(words: Str, take marks: List<Text>) -> Likeness { Likeness { words, marks } }
+fn Likeness.new(words: Str, take strokes: List<Text>) -> Likeness { Likeness { words, strokes } }
 
 // Each has its coat's ink with its body, and then its head.
 const animals_told_of = [
@@ -63,7 +63,8 @@ const bystanders_told_of = [
 
 // Whether a figure looks like just one of these, and that's the one that the line names.
 fn is_as_told(tab: BrowserTab, figure: Str, line: Str, likenesses: [Likeness]) -> Bool {
-  seen = likenesses.filter(like => like.marks.all(mark => tab.count(css("{figure} {mark}")) > 0))
+  seen =
+    likenesses.filter(like => like.strokes.all(stroke => tab.count(css("{figure} {stroke}")) > 0))
   seen is [only] and line.contains(only.words)
 }
 
@@ -104,47 +105,6 @@ test "each animal opens its eyes and fells a bystander, whose load leaves for th
     expect sitting.height < 0.9 * standing.height and not passing.overlaps(sitting)
     expect family.y < passing.y + passing.height / 2.0 < family.y + family.height
   }
-}
-
-// For each mark on the print, the animals that stand in the middle of it.
-fn marked(tab: BrowserTab) -> List<List<Animal>> {
-  List.filled_by(tab.count(css(".mark")), i => {
-    middle = place_of(tab, ":nth-child({i + 1} of .mark)")
-    Animal.all.filter(animal => {
-      (place_of(tab, "[data-animal={animal.name}]") - middle).length() < 40.0
-    })
-  })
-}
-
-test "the piglet alone is marked from 2441 to 2525, from before and from after" {
-  tab = open_still()
-  for from in [0, 5400] {
-    for time in [0, 2440, 2441, 2525, 2526, 5400] {
-      scrub(tab, from)
-      scrub(tab, time)
-      expect marked(tab) == (if time is 2441 | 2525 { [[:piglet]] } else { [] })
-    }
-  }
-}
-
-test "each animal is marked while it's drawn awake and its bystander is still on their feet" {
-  set_time_limit(120s)
-  (tab, day) = (open_still("/?seed=807"), Morning(807))
-  for pot in 1..12 {
-    animal = day.mishap(pot)?.animal else panic("only the first pot has none")
-    about_to_fall =
-      css("[data-pot='{pot}']:has([data-state=strolling]):not(:has([data-state=asleep]))")
-    for cue in [-291, -290, -230, -206, -205] {
-      scrub(tab, day.chain.spills_at(pot) + cue)
-      expect marked(tab) == (if tab.count(about_to_fall) == 1 { [[animal]] } else { [] })
-    }
-  }
-}
-
-test "the astrologer, who is no animal, has no mark" {
-  tab = open_still()
-  tab.click("The first steam of the year alerts the astrologer,")
-  expect marked(tab) == []
 }
 
 // scene/flood.tests keeps the milk out of this much room.

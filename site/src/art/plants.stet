@@ -26,7 +26,7 @@ const near_fronds = [-0.05, -0.9, -1.8, -2.6, -3.6].map(frond).join("")
 pub view Palm(at: Point, facing: F64, size: F64 = 1.0) {
   <g transform={placed(at, facing: facing, size: size)}>
     <path class="tan" d="M-7 0Q-6-70 11-140h7Q4-70 7 0Q0 4-7 0Z"/>
-    <path class="line rings" d="M-2-4Q-3-70 13-138"/>
+    <path class="line ridges" d="M-2-4Q-3-70 13-138"/>
     <g transform="translate(14 -140)">
       <path class="green fine" d={far_fronds}/>
       <path class="lime fine" d={near_fronds}/>
@@ -65,7 +65,7 @@ fn leaves(count: Size, spread: Point, length: F64, salt: Int) -> Text {
 }
 
 fn canopy(radius: Point) -> Text {
-  carve.outline(carve.ring(Point {}, radius, 36, angle => 1.0 + 0.12 * (9.0 * angle).sin()))
+  carve.outline(carve.oval(Point {}, radius, 36, angle => 1.0 + 0.12 * (9.0 * angle).sin()))
 }
 
 // The erabadu, or coral tree, comes into scarlet flower for the New Year.

@@ -34,8 +34,8 @@ pub fn animal(cue: Cue) -> AnimalState {
   if cue < laps { :dashing } else { :lapping }
 }
 
-// A mark leads the eye to the animal that's about to cause trouble.
-pub fn is_marked(cue: Cue) -> Bool { wakes <= cue < trips }
+// A ring leads the eye to the animal that's about to cause trouble.
+pub fn has_ring(cue: Cue) -> Bool { wakes <= cue < trips }
 
 pub fn bystander(cue: Cue) -> BystanderState {
   if cue < trips { return :strolling }

@@ -108,15 +108,15 @@ pub proof fn pots_go_one_at_a_time(day: Morning, earlier: Pot, later: Pot, time:
   }
 }
 
-pub proof fn an_animal_is_marked_from_its_waking_until_the_fall(cue: Cue) {
-  claim cues.is_marked(cue) == (cues.animal(cue) != :asleep and cues.bystander(cue) == :strolling)
+pub proof fn an_animal_has_a_ring_from_its_waking_until_the_fall(cue: Cue) {
+  claim cues.has_ring(cue) == (cues.animal(cue) != :asleep and cues.bystander(cue) == :strolling)
 }
 
 // The eye is never sent two ways at once, nor away from a pot that's going.
-pub proof fn a_mark_has_no_rival(day: Morning, pot: Pot, other: Pot, time: Time) {
+pub proof fn a_ring_has_no_rival(day: Morning, pot: Pot, other: Pot, time: Time) {
   spec cue = day.cue(other, time)
-  claim if cues.is_marked(day.cue(pot, time)) {
-    (other == pot or not cues.is_marked(cue)) and cues.milk(cue) is :warming | :spilled
+  claim if cues.has_ring(day.cue(pot, time)) {
+    (other == pot or not cues.has_ring(cue)) and cues.milk(cue) is :warming | :spilled
   }
 }
 

@@ -34,7 +34,7 @@ pub proof fn each_line_stops_on_its_event(day: Morning, pot: Pot, line: Int, tim
       (0, 0) => cues.astrologer(cue) == :startled
       (0, 1) => cues.astrologer(cue) == :hurrying
       (0, 2) => cues.astrologer(cue) == :warning
-      (_, 0) => cues.animal(cue) == :alert and cues.is_marked(cue)
+      (_, 0) => cues.animal(cue) == :alert and cues.has_ring(cue)
       (_, 1) => cues.animal(cue) == :dashing and cues.bystander(cue) == :fallen
       (_, 2) => cues.load(cue) == :crossing
       else => cues.milk(cue) == :spilling and cues.family(cue) == :distracted

@@ -97,12 +97,12 @@ fn home(yard: Yard) -> Area { Area(yard.at(-245.0, -160.0), yard.at(215.0, 100.0
 
 fn astrologers_way(yard: Yard) -> Area { Area(yard.at(-260.0, -200.0), yard.at(-140.0, 70.0)) }
 
-// An animal from its bed, where it's marked, to the milk, and a bystander whose load is tossed
+// An animal from its bed, where it has its ring, to the milk, and a bystander whose load is tossed
 // overhead.
 fn upset(crossing: Crossing) -> Area {
-  (mark, room) = (routes.mark(crossing, cues.wakes), Point(1.0, 1.0) * (routes.mark_radius + 6.0))
+  (ring, room) = (routes.ring(crossing, cues.wakes), Point(1.0, 1.0) * (routes.ring_radius + 6.0))
   Area(crossing.upset() - Point(165.0, 180.0), crossing.upset() + Point(165.0, 50.0))
-    .joined(Area(mark - room, mark + room))
+    .joined(Area(ring - room, ring + room))
 }
 
 // The bystander sits, and the animal laps.

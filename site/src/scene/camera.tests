@@ -24,9 +24,9 @@ fn told_of(day: Morning, pot: Pot, line: Int, cue: Cue) -> List<Area> {
   animal = standing(routes.animal(crossing, cue), 62.0, 70.0)
   lure = flood.lure(day, cause, pot)
   milk = List.filled_by(11, tenth => standing(lure.at(F64(tenth) / 10.0), 30.0, 20.0))
-  mark = routes.mark(crossing, cue)
+  ring = routes.ring(crossing, cue)
   match line {
-    0 => milk + [animal, Area(mark - Point(92.0, 92.0), mark + Point(92.0, 92.0))]
+    0 => milk + [animal, Area(ring - Point(92.0, 92.0), ring + Point(92.0, 92.0))]
     1 => [animal, standing(routes.bystander(crossing, cue), 75.0, 160.0)]
     2 => family_and_pot(yard) + [standing(routes.load(crossing, yard, cue), 60.0, 130.0)]
     else => family_and_pot(yard)

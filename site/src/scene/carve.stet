@@ -50,7 +50,7 @@ pub fn ribbon(spine: [Point], half_width: fn(Int) -> F64) -> Text {
 }
 
 // Points round an oval, each of which is pushed out by the factor `swell(angle)`.
-pub fn ring(middle: Point, radius: Point, count: Size, swell: fn(F64) -> F64) -> List<Point> {
+pub fn oval(middle: Point, radius: Point, count: Size, swell: fn(F64) -> F64) -> List<Point> {
   List.filled_by(count, i => {
     angle = 2.0 * pi * F64(i) / F64(count)
     middle + Point(radius.x * angle.cos(), radius.y * angle.sin()) * swell(angle)

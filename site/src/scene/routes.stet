@@ -14,9 +14,9 @@ pub fn animal(crossing: Crossing, cue: Cue) -> Point {
   crossing.upset().toward(brink, slowing(progress(cue, cues.trips, cues.laps)))
 }
 
-// The middle of the mark that goes round an animal, and how far it reaches from there.
-pub fn mark(crossing: Crossing, cue: Cue) -> Point { animal(crossing, cue) - Point(0.0, 30.0) }
-pub const mark_radius = 90.0
+// The middle of the ring that goes round an animal, and how far it reaches from there.
+pub fn ring(crossing: Crossing, cue: Cue) -> Point { animal(crossing, cue) - Point(0.0, 30.0) }
+pub const ring_radius = 90.0
 
 const stroll_period = 560
 
