@@ -225,7 +225,7 @@ h2 {
 .advice { margin-top: auto; color: var(--faded); font-size: 0.9rem }
 .narration > header { display: flex; justify-content: space-between }
 
-.inquest {
+.sentences {
   display: flex;
   flex-direction: column;
   overflow-y: auto;
@@ -233,14 +233,14 @@ h2 {
   line-height: 1.15;
 }
 
-.inquest ol { display: grid; gap: 0.6rem; margin: 0; padding: 0 }
-.inquest li { display: grid; grid-template-columns: auto 1fr; gap: 0.5rem; margin: 0 }
-.inquest li:last-child { position: relative }
-.inquest .clause { scroll-margin-bottom: 2rem }
+.sentences ol { display: grid; gap: 0.6rem; margin: 0; padding: 0 }
+.sentences li { display: grid; grid-template-columns: auto 1fr; gap: 0.5rem; margin: 0 }
+.sentences li:last-child { position: relative }
+.sentences .clause { scroll-margin-bottom: 2rem }
 .trace-end { position: absolute; bottom: 2px }
 
 /* The notice gives way if it has to, so that a trace always has some words above its sign. */
-.narration:where(:has(.inquest)) { min-height: 8.5rem; overflow: visible }
+.narration:where(:has(.sentences)) { min-height: 8.5rem; overflow: visible }
 
 /* It lies over the foot of the trace and takes no room, so it can't be what hides the end. */
 .more {
@@ -288,7 +288,7 @@ h2 {
 .reply { color: var(--red); font-weight: bold }
 main.inquired .block { scroll-margin-top: 0.5rem }
 #inquiry-words { scroll-margin-block: 0.25rem }
-.solved .inquest li { display: block }
+.solved .sentences li { display: block }
 
 /* Beside the print, the story has no room to spare, so the button stands under the picture. */
 @media (width >= 56rem) and (orientation: landscape) and (height >= 500px) {
@@ -364,7 +364,7 @@ dialog.prize {
     max-width: calc(max(100dvh, 36rem) * 1.5 + 18rem);
   }
 
-  main:has(.inquest, .speaking) .stage > header p { display: none }
+  main:has(.sentences, .speaking) .stage > header p { display: none }
 }
 
 /* On a shorter one still, the footer goes below the window, and leaves its room to the words. */

@@ -13,7 +13,7 @@ const cases = [
   {
     seed: -3,
     stride: 113,
-    shows: "main:has(.thread):has(.inquest):has(.hint + .hint)",
+    shows: "main:has(.thread):has(.sentences):has(.hint + .hint)",
     steps: async () => {
       for (const name of ["The Silvas’ pot", "Hint", "Hint"]) await press(name);
     },

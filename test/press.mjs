@@ -13,8 +13,7 @@ const mornings = [
 
 // Gives a color to each drawing that can be pressed, and finds its target by name.
 function printInColors() {
-  const called = { hen_keeper: "egg lady", kite_flier: "schoolboy" };
-  const named = word => new RegExp(`\\b${called[word] ?? word.replace("_", " ")}\\b`);
+  const named = word => new RegExp(`\\b${word.replace("_", " ")}\\b`);
   const drawings = [
     [/astrologer/, all("[data-pot='0'] .person")],
     ...all(".animal").map(animal => [named(animal.dataset.animal), [animal]]),

@@ -16,13 +16,13 @@ pub view Narration() {
       </section>
     }
   } else if tracing.pots.first() is some(pot) {
-    <Inquest key={pot} pot={pot}/>
+    <TraceWords key={pot} pot={pot}/>
   } else {
     <Commentary/>
   }
 }
 
-view Inquest(pot: Pot) {
+view TraceWords(pot: Pot) {
   <section class="narration">
     <header>
       <h2>"Why the {story.family_name(player.day, pot)} miss it"</h2>
@@ -50,7 +50,7 @@ view Sentences(pots: [Pot], is_numbered: Bool) {
 
   // The sign is inside what scrolls, so that a swipe or the wheel works from it too. It's only for
   // a pointer, since Tab and a screen reader bring each line into sight anyway.
-  <div class="inquest">
+  <div class="sentences">
     <ol reversed>
       for i, link in pots key link {
         <li>
@@ -75,7 +75,7 @@ const kept_in_sight = 48.0
 
 // Beside the print, a trace scrolls by itself. Elsewhere it runs out of the window.
 fn show_more() {
-  trace = document.query_selector(".inquest") else panic("the sign is part of a trace")
+  trace = document.query_selector(".sentences") else panic("the sign is part of a trace")
   (box, fold) = (trace.get_bounding_client_rect(), F64(window.inner_height))
   if box.bottom > fold {
     window.scroll_by(top: min(fold - kept_in_sight, box.bottom - fold + kept_in_sight))

@@ -71,7 +71,7 @@ test "a long trace shows that there's more until its end is in sight, and a shor
   scrub(tab, 5400)
   tab.click("The Kandiahs’ pot")
   expect becomes_true(1s, () => tab.is_visible(more))
-  tab.scroll_by(css(".inquest"), 0.0, 2000.0)
+  tab.scroll_by(css(".sentences"), 0.0, 2000.0)
   expect becomes_true(1s, () => not tab.is_visible(more))
   tab.click("The Weerasinghes’ pot")
   expect tab.count(css(".step")) == 1 and not becomes_true(1s, () => tab.is_visible(more))
@@ -85,10 +85,10 @@ fn bottom_of(tab: BrowserTab, selector: Str) -> F64 {
 // Checks the sign against where the trace's last line is drawn, and returns whether it's showing.
 fn check_sign(tab: BrowserTab, width: Int, height: Int) -> Bool {
   wait(1s)
-  fold = min(bottom_of(tab, ".inquest"), F64(height))
+  fold = min(bottom_of(tab, ".sentences"), F64(height))
 
   // A line has two pixels of padding below its words.
-  is_cut_off = bottom_of(tab, ".inquest li:last-child .clause:last-child") - 2.0 > fold
+  is_cut_off = bottom_of(tab, ".sentences li:last-child .clause:last-child") - 2.0 > fold
   expect tab.is_visible(more) == is_cut_off
   if is_cut_off {
     expect is_within(tab.bounding_box(css(".more")), window(width, height))
@@ -106,12 +106,12 @@ test "on any screen, the sign is in sight just when a trace's words run out of s
 
   // These go a little way, to the foot of the page, a little way back, and then to its head.
   for pixels in [90.0, 3000.0, 3000.0, -60.0, -3000.0] {
-    tab.scroll_by(css(".inquest"), 0.0, pixels)
+    tab.scroll_by(css(".sentences"), 0.0, pixels)
     _ = check_sign(tab, width, height)
   }
 }
 
-fn end_of_trace(tab: BrowserTab) -> F64 { bottom_of(tab, ".inquest li:last-child") }
+fn end_of_trace(tab: BrowserTab) -> F64 { bottom_of(tab, ".sentences li:last-child") }
 
 test "pressing the sign scrolls on through the trace until the sign goes, and does nothing else" {
   set_time_limit(120s)
@@ -187,6 +187,6 @@ test "beside the print, the sign keeps up as an inquiry's sentences are added" {
   }
 
   expect not signs[0] and signs[3]
-  tab.scroll_by(css(".inquest"), 0.0, 2000.0)
+  tab.scroll_by(css(".sentences"), 0.0, 2000.0)
   expect not check_sign(tab, 1366, 650)
 }

@@ -32,7 +32,7 @@ test "pressing each answer twice solves an inquiry and goes on following, but th
   scrub(tab, 2800)
   tab.click("Who started it?")
   for (time, drawing, next) in [
-    (2658, "[data-bystander=kite_flier] .person", "What upset the schoolboy?"),
+    (2658, "[data-bystander=schoolboy] .person", "What upset the schoolboy?"),
     (2538, "[data-animal=piglet]", "Whose milk drew the wild piglet?"),
     (342, "[data-family=weerasinghe] .hearth", "Who distracted the Weerasinghes?"),
     (257, "[data-pot='0'] .person", ""),

@@ -51,7 +51,7 @@ const trail: List<(Text, Text)> = [
   ("[data-bystander=headman] .person", "What upset the headman?"),
   ("[data-animal=monitor]", "Whose milk drew the monitor lizard?"),
   ("[data-family=perera] .hearth", "Who distracted the Pereras?"),
-  ("[data-bystander=kite_flier] .person", "What upset the schoolboy?"),
+  ("[data-bystander=schoolboy] .person", "What upset the schoolboy?"),
   ("[data-animal=dog]", "Whose milk drew the dog?"),
   ("[data-family=bandara] .hearth", "Who distracted the Bandaras?"),
   ("[data-pot='0'] .person", ""),

@@ -50,13 +50,13 @@ test "a trace's thread, numbers, veil, timeline and words are all for the pots i
     tab.press_in("The {surnames[last]}s’ pot", "enter")
     (chain, threads) = (day.chain.trace(last), paths_of(tab, "thread"))
     expect threads.size == chain.size
-    for kind in [".medal", "mask ellipse", ".traced", ".inquest li"] {
+    for kind in [".medal", "mask ellipse", ".traced", ".sentences li"] {
       expect tab.count(css(kind)) == chain.size
     }
 
     for i, pot in chain {
       (thread, hearth, medal) = (threads[i], hearths[pot], ".medal[data-pot='{pot}']")
-      lines = tab.texts(css(".inquest li:nth-child({i + 1}) .clause"))
+      lines = tab.texts(css(".sentences li:nth-child({i + 1}) .clause"))
       expect gap(thread[thread.size - 1..], hearth) < 25.0 and lines[2].contains(surnames[pot])
       if chain.get(i + 1) is some(cause) {
         expect thread[0] == hearths[cause] and lines[0].contains(surnames[cause])

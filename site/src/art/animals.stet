@@ -30,7 +30,7 @@ table head_tilt(state: AnimalState) -> F64 {
   :lapping => 34.0
 }
 
-pub view Beast(animal: Animal, cue: Cue) {
+pub view Puppet(animal: Animal, cue: Cue) {
   (shape, state) = (build(animal), cues.animal(cue))
   gallop = if state == :dashing { sway(cue, 16) } else { 0.0 }
   lap = if state == :lapping { 6.0 * sway(cue, 30) } else { 0.0 }

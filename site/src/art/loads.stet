@@ -16,9 +16,9 @@ pub table of(bystander: Bystander) -> Load {
   :aunt           => Load { grip: :in_front, gait: :rolls, radius: 13.0, pieces: 3 }
   :postman        => Load { grip: :in_front, gait: :floats, radius: 9.0, pieces: 3 }
   :headman        => Load { grip: :aloft, gait: :floats, radius: 24.0 }
-  :kite_flier     => Load { grip: :aloft, gait: :floats, radius: 24.0 }
+  :schoolboy      => Load { grip: :aloft, gait: :floats, radius: 24.0 }
   :balloon_seller => Load { grip: :aloft, gait: :floats, radius: 30.0, pieces: 3 }
-  :hen_keeper     => Load { grip: :on_head, gait: :flaps, radius: 14.0, pieces: 3 }
+  :egg_lady       => Load { grip: :on_head, gait: :flaps, radius: 14.0, pieces: 3 }
   :uncle          => Load { grip: :in_front, gait: :bounces, radius: 9.0, pieces: 3 }
   :dancer         => Load { grip: :in_front, gait: :bounces, radius: 20.0 }
   :carter         => Load { grip: :in_front, gait: :rolls, radius: 25.0 }
@@ -94,7 +94,7 @@ pub view Piece(bystander: Bystander, piece: Int) {
       <path class="yellow" d="M-33 0C-30-30 30-30 33 0q-9-6-17 0q-8-6-16 0q-8-6-16 0q-8-6-17 0Z"/>
       <path class="scarlet" d="M0-22Q-15-16-16 0q8-6 16 0ZM0-22Q15-16 16 0q8-6 17 0Q28-22 0-22Z"/>
     }
-    :kite_flier => {
+    :schoolboy => {
       <path class="line in-yellow bold" d="M0 20q-10 12-16 2t-16 4t-14 0"/>
       <path class="yellow" d="M0-26 21-7 0 22-21-7Z"/>
       <path class="scarlet" d="M0-26V22L-21-7H21Z"/>
@@ -110,7 +110,7 @@ pub view Piece(bystander: Bystander, piece: Int) {
         d="M0 12C-24 0-12-18 0-18S24 0 0 12l3 4h-6Z"
       />
     }
-    :hen_keeper => {
+    :egg_lady => {
       <path class="scarlet fine" d="M6-15q-1-7 3-4q3-5 4 0q4-1 1 5l5 3-5 2ZM-2 8v6h5V8Z"/>
       <path class="straw" d="M-18-13Q-8-9-6-4H3Q3-17 11-16T14-4Q13 10 0 10-15 9-18-13Z"/>
       <path class="orange fine" d="M6 0Q0-9-11-6Q-6 8 6 0Z"/>

@@ -49,9 +49,9 @@ pub table of_bystander(bystander: Bystander) -> Look {
   :aunt           => Look { hair: :bun, clothes: :sari, top: :lime, bottom: :pink }
   :postman        => Look { hair: :cap, clothes: :shorts, top: :ochre, bottom: :ochre }
   :headman        => Look { hair: :bearded, clothes: :sarong, top: :blue, bottom: :straw }
-  :kite_flier     => Look { hair: :cropped, clothes: :shorts, top: :straw, bottom: :blue, is_child: true }
+  :schoolboy      => Look { hair: :cropped, clothes: :shorts, top: :straw, bottom: :blue, is_child: true }
   :balloon_seller => Look { hair: :cropped, clothes: :sarong, top: :lime, bottom: :orange }
-  :hen_keeper     => Look { hair: :gray_bun, clothes: :sari, top: :yellow, bottom: :sky }
+  :egg_lady       => Look { hair: :gray_bun, clothes: :sari, top: :yellow, bottom: :sky }
   :uncle          => Look { hair: :moustached, clothes: :sarong, top: :sky, bottom: :blue }
   :dancer         => Look { hair: :turban, clothes: :frock, top: :green, bottom: :yellow }
   :carter         => Look { hair: :turban, clothes: :shorts, top: :tan, bottom: :blue }

@@ -1,5 +1,5 @@
 // What goes wrong in the lane. pressing.stet finds each figure by its pot and its class.
-import ../rules/cast { Animal, Bystander }
+import ../rules/cast
 import ../rules/chain { Pot }
 import ../rules/clock { Time }
 import ../rules/cues { Cue }
@@ -9,7 +9,7 @@ import ../scene/layout { Crossing, Yard }
 import ../scene/point { Point }
 import ../scene/routes
 import ../scene/timing { cycle, progress }
-import ./animals { Beast }
+import ./animals { Puppet }
 import ./loads { Piece }
 import ./looks
 import ./marks { Bang, Exclamation, Snore, Speech, Stars }
@@ -23,16 +23,16 @@ pub view Commotion(day: Morning, pot: Pot, yard: Yard, time: Time) {
   <g class="commotion" data-pot={pot}>
     if day.mishap(pot) is some(mishap) {
       crossing = layout.crossing(day, mishap.cause, pot)
-      <Victim bystander={mishap.bystander} crossing={crossing} cue={cue}/>
-      <Cargo bystander={mishap.bystander} crossing={crossing} yard={yard} cue={cue}/>
-      <Culprit animal={mishap.animal} crossing={crossing} cue={cue}/>
+      <Bystander bystander={mishap.bystander} crossing={crossing} cue={cue}/>
+      <Load bystander={mishap.bystander} crossing={crossing} yard={yard} cue={cue}/>
+      <Animal animal={mishap.animal} crossing={crossing} cue={cue}/>
     } else {
       <Astrologer yard={yard} cue={cue}/>
     }
   </g>
 }
 
-view Culprit(animal: Animal, crossing: Crossing, cue: Cue) {
+view Animal(animal: cast.Animal, crossing: Crossing, cue: Cue) {
   at = routes.animal(crossing, cue)
   overhead = at + Point(-22.0 * crossing.onward, -46.0)
 
@@ -42,13 +42,13 @@ view Culprit(animal: Animal, crossing: Crossing, cue: Cue) {
     data-state={cues.animal(cue)}
     transform={placed(at, facing: -crossing.onward, size: 1.1)}
   >
-    <Beast animal={animal} cue={cue}/>
+    <Puppet animal={animal} cue={cue}/>
   </g>
   if cues.animal(cue) == :asleep { <Snore at={overhead} time={cue}/> }
   if cues.animal(cue) == :alert { <Exclamation at={overhead - Point(0.0, 14.0)}/> }
 }
 
-view Victim(bystander: Bystander, crossing: Crossing, cue: Cue) {
+view Bystander(bystander: cast.Bystander, crossing: Crossing, cue: Cue) {
   at = routes.bystander(crossing, cue)
 
   <g class="bystander" data-bystander={bystander} data-state={cues.bystander(cue)}>
@@ -67,7 +67,7 @@ view Victim(bystander: Bystander, crossing: Crossing, cue: Cue) {
   </g>
 }
 
-view Cargo(bystander: Bystander, crossing: Crossing, yard: Yard, cue: Cue) {
+view Load(bystander: cast.Bystander, crossing: Crossing, yard: Yard, cue: Cue) {
   (load, state) = (loads.of(bystander), cues.load(cue))
   ground = if state == :carried {
     routes.bystander(crossing, cue)
@@ -86,7 +86,7 @@ view Cargo(bystander: Bystander, crossing: Crossing, yard: Yard, cue: Cue) {
     data-state={state}
     transform={placed(ground, facing: routes.bystander_facing(crossing, cue))}
   >
-    if bystander == :kite_flier and state == :carried {
+    if bystander == :schoolboy and state == :carried {
       <path class="line in-straw fine" d="M15-56 22-80"/>
     }
     for piece in 0..load.pieces {

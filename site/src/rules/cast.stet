@@ -40,9 +40,9 @@ pub table Bystander | called: Str          | loses: Str {
   aunt              | "a visiting aunt"    | "crisp kokis wheel through"
   postman           | "the postman"        | "letters flutter across"
   headman           | "the headman"        | "umbrella sails across"
-  kite_flier        | "a schoolboy"        | "kite swoops over"
+  schoolboy         | "a schoolboy"        | "kite swoops over"
   balloon_seller    | "the balloon seller" | "balloons drift across"
-  hen_keeper        | "the egg lady"       | "hens flap through"
+  egg_lady          | "the egg lady"       | "hens flap through"
   uncle             | "somebody’s uncle"   | "firecrackers go banging through"
   dancer            | "the dancer"         | "demon mask bounds through"
   carter            | "the carter"         | "spare wheel trundles through"

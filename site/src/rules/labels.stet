@@ -9,6 +9,7 @@ import ./story
 
 fn time_of_day(time: Time) -> Text { "{clock.reading(time)} a.m." }
 
+// A pot's culprits are all who made its family miss it.
 fn culprits(day: Morning, pot: Pot) -> Text {
   mishap = day.mishap(pot) else return "the astrologer"
   "{mishap.animal.called} and {mishap.bystander.called}"
