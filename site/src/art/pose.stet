@@ -114,7 +114,7 @@ fn carrying(grip: Grip, cue: Cue) -> Pose {
 
 // A backward somersault ends in a sit-down, and nobody is any the worse for it.
 fn tumbling(cue: Cue) -> Pose {
-  flight = progress(cue, cues.trips, cues.laps + 6)
+  flight = progress(cue, cues.trips, cues.sits)
   seated = flight - smooth(progress(cue, cues.cheers - 24, cues.cheers))
   Pose {
     ..astonished(0.0),

@@ -21,13 +21,13 @@ test "a trace follows its own branch, and leaves out the others" {
     links: [
       Link { plot: 1, cause: none },
       Link { plot: 0, cause: 0 },
-      Link { plot: 2, cause: 0 },
       Link { plot: 4, cause: 1 },
-      Link { plot: 3, cause: 2 },
-      Link { plot: 5, cause: 3 },
+      Link { plot: 2, cause: 0 },
+      Link { plot: 3, cause: 3 },
+      Link { plot: 5, cause: 2 },
       Link { plot: 7, cause: 4 },
       Link { plot: 6, cause: 5 },
-      Link { plot: 8, cause: 3 },
+      Link { plot: 8, cause: 2 },
       Link { plot: 9, cause: 8 },
       Link { plot: 10, cause: 9 },
       Link { plot: 11, cause: 6 },
@@ -35,8 +35,8 @@ test "a trace follows its own branch, and leaves out the others" {
   }
 
   expect chain.trace(0) == [0]
-  expect chain.trace(11) == [11, 6, 4, 2, 0]
-  expect chain.trace(9) == [9, 8, 3, 1, 0]
+  expect chain.trace(11) == [11, 6, 4, 3, 0]
+  expect chain.trace(9) == [9, 8, 2, 1, 0]
 }
 
 test "no seed that a shuffle can pick runs out of neighbors" {

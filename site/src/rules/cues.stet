@@ -12,6 +12,9 @@ pub const dashes = -255
 pub const trips = -205
 pub const laps = -165
 
+// The bystander's somersault lasts from the trip until just after the animal has reached the milk.
+pub const sits = laps + 6
+
 // What the bystander was carrying crosses the yard, and the family turns to look.
 pub const turns = -85
 pub const rises = -70

@@ -58,13 +58,15 @@ fn crossing_of(day: Morning, pot: LaterPot) -> Crossing {
   layout.crossing(day, day.chain.cause(pot) else panic("only the first pot has no cause"), pot)
 }
 
-const sits = cues.laps + 6
-
 // A fall is a somersault, and then a sit-down that lasts until well after the pot has gone.
 fn of_bystander(crossing: Crossing, cue: Cue) -> Area {
   ground = routes.bystander(crossing, cue)
-  if cues.trips <= cue < sits { return standing(ground, 75.0, 140.0, 15.0) }
-  if sits <= cue < cues.turns_back { standing(ground, 60.0, 88.0, 15.0) } else { upright(ground) }
+  if cues.trips <= cue < cues.sits { return standing(ground, 75.0, 140.0, 15.0) }
+  if cues.sits <= cue < cues.turns_back {
+    standing(ground, 60.0, 88.0, 15.0)
+  } else {
+    upright(ground)
+  }
 }
 
 fn upright(ground: Point) -> Area { standing(ground, 50.0, 120.0, 15.0) }
