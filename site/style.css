@@ -9,25 +9,28 @@
   --font-size: 1rem;
   --radius: 2px;
   --faded: #6f6558;
-  --sign: 1.5rem;
   color-scheme: only light;
 }
 
 html, body { background: var(--paper) }
 body { min-height: 100dvh; color: var(--black); line-height: 1.35 }
 
-/* The print takes all the room that it can, with the timeline below it and the words beside it. */
+/* The layouts are at the end of this file. These are the sizes that their sums share. */
 main {
+  --trough: 60px;
+  --play: 3rem;
+  --timeline-gap: 0.25rem;
+  --sign: 1.5rem;
+  --above-sign: 0.25rem;
+  --least-sheet: 12rem;
+  --least-story: 11.5rem;
+  --story-width: clamp(17rem, 21vw, 24rem);
+  --beside-print: 16rem;
   display: grid;
-  grid-template:
-    "sheet title" auto
-    "sheet notes" minmax(0, 1fr)
-    "timeline footer" auto / minmax(0, 1fr) clamp(17rem, 21vw, 24rem);
-  gap: 0.75rem 1.5rem;
-  height: 100dvh;
-  max-width: calc(max(100dvh, 36rem) * 1.5 + 16rem);
   margin: auto;
-  padding: 1rem 1.25rem;
+
+  /* The print is 1.5 times as wide as it's tall, so more width would only part it from the words. */
+  max-width: calc(max(100dvh, 36rem) * 1.5 + var(--beside-print));
 }
 
 .stage { display: contents }
@@ -126,10 +129,10 @@ button:where(:not(.plain)):hover { background: var(--straw) }
 
 /* The timeline */
 
-.timeline { grid-area: timeline; display: flex; align-items: center; gap: 0.25rem }
+.timeline { grid-area: timeline; display: flex; align-items: center; gap: var(--timeline-gap) }
 .transport { display: flex; align-items: center; gap: 0.3rem }
 .transport button { width: 2.3rem; height: 2.3rem; min-height: 0; padding: 0; border-radius: 50% }
-.transport .play { width: 3rem; height: 3rem; background: var(--red); color: var(--paper) }
+.transport .play { width: var(--play); height: var(--play); background: var(--red); color: var(--paper) }
 .play svg { fill: currentColor }
 
 .clock {
@@ -143,7 +146,7 @@ button:where(:not(.plain)):hover { background: var(--straw) }
 /* A slider's thumb stops half its width from each end, so the drawing is set in by as much. */
 .trough { --thumb: 40px; position: relative; flex: 1; padding: 0 calc(var(--thumb) / 2) }
 .trough svg { overflow: visible }
-.trough > svg { display: block; width: 100%; height: 60px }
+.trough > svg { display: block; width: 100%; height: var(--trough) }
 .trough:has(:focus-visible) .grip { stroke: var(--scarlet); stroke-width: 4 }
 
 .trough input {
@@ -160,8 +163,8 @@ button:where(:not(.plain)):hover { background: var(--straw) }
   touch-action: none;
 }
 
-.trough input::-webkit-slider-thumb { appearance: none; width: var(--thumb); height: 60px }
-.trough input::-moz-range-thumb { width: var(--thumb); height: 60px; border: 0 }
+.trough input::-webkit-slider-thumb { appearance: none; width: var(--thumb); height: var(--trough) }
+.trough input::-moz-range-thumb { width: var(--thumb); height: var(--trough); border: 0 }
 
 /* A press goes through the tip to whatever is under it. */
 .pot-tip { padding: 0; border: 0; box-shadow: none; pointer-events: none }
@@ -290,20 +293,6 @@ main.inquired .block { scroll-margin-top: 0.5rem }
 #inquiry-words { scroll-margin-block: 0.25rem }
 .solved .sentences li { display: block }
 
-/* Beside the print, the story has no room to spare, so the button stands under the picture. */
-@media (width >= 56rem) and (orientation: landscape) and (height >= 500px) {
-  @supports (anchor-name: --picture) {
-    .block { anchor-name: --picture }
-
-    .invitation {
-      position: absolute;
-      position-anchor: --picture;
-      bottom: anchor(bottom);
-      justify-self: anchor-center;
-    }
-  }
-}
-
 /* The search for the girl */
 
 .notice {
@@ -357,112 +346,46 @@ dialog.prize {
   margin-top: 1rem;
 }
 
-/* A short screen has width to spare for the words, and its introduction gives way to a trace. */
-@media (height < 46rem) and (width >= 56rem) {
-  main {
-    grid-template-columns: minmax(0, 1fr) min(29vw, 23rem);
-    max-width: calc(max(100dvh, 36rem) * 1.5 + 18rem);
-  }
+/* The layouts
 
-  main:has(.sentences, .speaking) .stage > header p { display: none }
-}
+   Every window gets just one of three, and each has its own block below, with its variants inside.
+   No query above this point goes by the window's size. A rem is 16px at the usual font size.
 
-/* On a shorter one still, the footer goes below the window, and leaves its room to the words. */
-@media (500px <= height < 36rem) and (width >= 56rem) {
-  main {
-    grid-template-areas: "sheet title" "sheet notes" "timeline notes" ". footer";
-    grid-template-rows: auto minmax(0, 1fr) auto 3rem;
-    height: calc(100dvh + 3.75rem);
-  }
-}
+   1. Sideways      Under 500px tall, and at least 7 wide to 6 tall, like a phone on its side.
+   2. One column    Any other window that's under 56rem wide, or upright.
+   3. Words beside  All the rest.
 
-/* On a phone or an upright tablet, the page is one column, and it scrolls. */
-@media (width < 56rem), (orientation: portrait) {
-  main {
-    --timeline: 60px;
-    --words: var(--sign);
-    grid-template: "sheet" "timeline" "notes" "title" "footer" / minmax(0, 1fr);
-    gap: 0.6rem;
-    height: auto;
-    padding: 0.75rem;
-  }
+   test/windows.json has windows on both sides of each of these limits. */
 
-  /* An inquiry needs room for a question of two lines, and a reply of two. */
-  main.inquired { --words: 8.5rem }
-
-  h1 { font-size: clamp(1.3rem, 6.2vw, 2.4rem) }
-
-  /* The picture leaves room in the window for what goes below it. */
-  .sheet {
-    height: calc(min(66vw, 72svh) + var(--button-strip));
-    min-height: 12rem;
-    max-height: calc(100svh - var(--timeline) - var(--words) - 1.85rem);
-  }
-
-  .narration { flex: none; min-height: 11.5rem }
-  .narration > .sentence { font-size: 1.05rem }
-}
-
-/* If there's the height for it, the title comes first, and the picture shrinks to fit under it. */
-@media (height >= max(34rem, 500px)) and ((width < 56rem) or (orientation: portrait)) {
-  main { grid-template: "stage" "notes" "footer" / minmax(0, 1fr) }
-
-  .stage {
-    display: flex;
-    flex-direction: column;
-    gap: inherit;
-    max-height: calc(100svh - var(--sign) - 1rem);
-  }
-}
-
-/* Here the page scrolls in place of the trace, so a trace changes the page's length. */
-@media (width < 56rem), (orientation: portrait), (height < 500px) {
-  /* Neither a scroll bar nor the end of the page may move the picture when it does. */
-  html { overflow-y: scroll }
-  .foothold { display: block }
-
-  /* All of the trace can be below the window, so these layouts keep its foot clear for the sign. */
-  .more { position: fixed; align-self: center }
-
-  /* In an inquiry it would lie over the reply. */
-  .solved .more { display: none }
-  .narration.solved { min-height: 0 }
-}
-
-@media (width < 36rem) {
-  main { --timeline: calc(60px + 3.6rem) }
-  .sheet { height: 90vw }
-  .block { width: 100%; height: 100% }
-  .timeline { flex-direction: column-reverse; align-items: stretch; gap: 0.6rem }
-  .trough { margin-inline: -0.4rem }
-  .timeline-pot > * { scale: 0.68 }
-  .clock { margin-left: auto }
-  .seal { top: -0.6rem; left: -0.5rem }
-}
-
-/* A phone on its side is filled by the picture and the timeline, and the words come after them.
-   So is any window of at least 568 by 320 that's too short for one column. */
+/* 1. Sideways. The picture and the timeline fill the window, and the words come after them. The
+   ratio is that of 560 by 480, so that any window of at least 568 by 320 gets this if it's too
+   short for one column, which needs 480. */
 @media (height < 500px) and (aspect-ratio >= 7 / 6) {
   main {
-    grid-template:
-      "sheet sheet"
-      "timeline timeline"
-      "notes title"
-      "footer footer" / minmax(0, 2fr) minmax(0, 1fr);
-    gap: 0.5rem 1rem;
-    height: auto;
-    padding: 0.5rem 0.75rem;
+    --edge: 0.5rem;
+    --row-gap: 0.5rem;
+    gap: var(--row-gap) 1rem;
+    padding: var(--edge) 0.75rem;
   }
 
   h1 { font-size: 1.5rem }
-  .sheet { height: calc(100svh - 60px - var(--sign) - 1.25rem); min-height: 12rem; max-height: none }
 
-  /* The buttons need all of that least height, but the picture still stops short of the sign. */
-  .block { width: 100%; height: 100%; padding: 0 4.5rem max(0rem, 12.5rem + var(--sign) - 100svh) 0 }
+  .sheet {
+    height: calc(
+      100svh - var(--edge) - var(--row-gap) - var(--trough) - var(--above-sign) - var(--sign)
+    );
+    min-height: var(--least-sheet);
+  }
+
+  /* The buttons stand at the side. They need all of that least height, but the picture still stops
+     short of the sign. */
+  .block {
+    width: 100%;
+    height: 100%;
+    padding: 0 4.5rem max(0rem, var(--edge) + var(--least-sheet) + var(--sign) - 100svh) 0;
+  }
 
   .zoomable-buttons { right: 1rem; display: flex; flex-direction: column }
-  .timeline { flex-flow: row wrap-reverse; align-items: center }
-  .narration { flex: none; min-height: 11.5rem }
 
   .follow {
     inset: 0 0 auto auto;
@@ -474,7 +397,11 @@ dialog.prize {
   }
 
   /* The trough takes a row of its own if it would be any narrower than this. */
+  .timeline { flex-flow: row wrap-reverse }
   .trough { flex-basis: calc(200px + var(--thumb)) }
+
+  .narration { flex: none }
+  .narration:not(.solved) { min-height: var(--least-story) }
 
   /* Her print stands beside its words, or the dialog would open scrolled past it. */
   dialog.prize {
@@ -488,35 +415,190 @@ dialog.prize {
     padding: 0.75rem;
   }
 
-  .prize svg { grid-area: print; align-self: center }
+  .prize svg { grid-area: print }
   .prize h2 { margin: 0; font-size: 1.5rem }
   .prize p { font-size: 0.95rem }
   .prize footer { grid-area: buttons; margin-top: 0.5rem }
-}
 
-/* An inquiry's words stand beside that picture, to be in sight with it. */
-@media (height < 500px) and (aspect-ratio >= 7 / 6) and (width >= 30rem) {
-  main.inquired {
-    position: relative;
-    grid-template:
-      "sheet inquiry"
-      "timeline timeline"
-      "notes title"
-      "footer footer" / minmax(0, 1fr) max(10rem, 24vw);
+  /* There's room for two columns. An inquiry's words stand beside the picture, to be in sight with
+     it, and afterward the button for another inquiry has their room. */
+  @media (width >= 30rem) {
+    main {
+      grid-template:
+        "sheet sheet"
+        "timeline timeline"
+        "notes title"
+        "footer footer" / minmax(0, 2fr) minmax(0, 1fr);
+    }
+
+    main.inquired {
+      position: relative;
+      grid-template:
+        "sheet inquiry"
+        "timeline timeline"
+        "notes title"
+        "footer footer" / minmax(0, 1fr) max(10rem, 24vw);
+    }
+
+    .inquiry.speaking { position: absolute; grid-area: inquiry; inset: 0 }
+
+    .inquired .inquiry:not(.speaking) ~ .invitation {
+      position: absolute;
+      grid-area: inquiry;
+      inset: 0 0 auto;
+    }
+
+    .prize svg { align-self: center }
   }
 
-  .inquiry.speaking { position: absolute; grid-area: inquiry; inset: 0 }
+  /* A window that's narrow too, as a zoomed one is, has room for only one. */
+  @media (width < 30rem) {
+    main { grid-template: "sheet" "timeline" "notes" "title" "footer" / minmax(0, 1fr) }
+    .prize svg { align-self: start }
+  }
 
-  /* Afterward, the button for another inquiry has their room. */
-  .inquired .inquiry:not(.speaking) ~ .invitation {
-    position: absolute;
-    grid-area: inquiry;
-    inset: 0 0 auto;
+  /* The story is set as it is in one column, at the widths that have that layout. */
+  @media (width < 56rem) {
+    .narration > .sentence { font-size: 1.05rem }
   }
 }
 
-/* A short window that's narrow too, as a zoomed one is, has no room for two columns. */
-@media (height < 500px) and (aspect-ratio >= 7 / 6) and (width < 30rem) {
-  main { grid-template: "sheet" "timeline" "notes" "title" "footer" / minmax(0, 1fr) }
-  .prize svg { align-self: start }
+/* 2. One column. A phone or an upright tablet has no width for words beside the print. */
+@media ((width < 56rem) or (orientation: portrait))
+  and (not ((height < 500px) and (aspect-ratio >= 7 / 6))) {
+  main {
+    --edge: 0.75rem;
+    --row-gap: 0.6rem;
+    --words: var(--sign);
+    --above-words: 0.5rem;
+    gap: var(--row-gap);
+    padding: var(--edge);
+  }
+
+  /* An inquiry needs room for a question of two lines, and a reply of two. */
+  main.inquired { --words: 8.5rem }
+
+  h1 { font-size: clamp(1.3rem, 6.2vw, 2.4rem) }
+
+  /* The picture leaves room in the window for the timeline, and for the words below that. */
+  .sheet {
+    min-height: var(--least-sheet);
+    max-height: calc(
+      100svh - var(--edge) - var(--row-gap) - var(--timeline) - var(--above-words) - var(--words)
+    );
+  }
+
+  .narration { flex: none }
+  .narration:not(.solved) { min-height: var(--least-story) }
+  .narration > .sentence { font-size: 1.05rem }
+
+  /* On a tablet, the picture has the print's own shape, and the timeline is one row. */
+  @media (width >= 36rem) {
+    main { --timeline: var(--trough) }
+    .sheet { height: calc(min(66vw, 72svh) + var(--button-strip)) }
+  }
+
+  /* On a phone, the picture is nearly square, and the timeline's buttons have a row of their own. */
+  @media (width < 36rem) {
+    main { --timeline: calc(var(--trough) + var(--timeline-gap) + var(--play)) }
+    .sheet { height: 90vw }
+    .block { width: 100%; height: 100% }
+    .timeline { flex-direction: column-reverse; align-items: stretch }
+  }
+
+  /* The title comes first, and the picture shrinks to fit under it. On a phone, the title, the
+     least picture, the timeline and the sign need nearly 34rem. A small font makes that less than
+     500px, but a window so short still starts with the picture, as it would if it were sideways. */
+  @media (height >= max(34rem, 500px)) {
+    main { grid-template: "stage" "notes" "footer" / minmax(0, 1fr) }
+
+    .stage {
+      display: flex;
+      flex-direction: column;
+      gap: inherit;
+      max-height: calc(100svh - var(--edge) - var(--above-sign) - var(--sign));
+    }
+  }
+
+  /* Otherwise the title comes after the story. */
+  @media not (height >= max(34rem, 500px)) {
+    main { grid-template: "sheet" "timeline" "notes" "title" "footer" / minmax(0, 1fr) }
+  }
+}
+
+/* 3. Words beside. The print takes all the room that it can, with the timeline below it. */
+@media (width >= 56rem) and (orientation: landscape)
+  and (not ((height < 500px) and (aspect-ratio >= 7 / 6))) {
+  main {
+    --row-gap: 0.75rem;
+    grid-template-columns: minmax(0, 1fr) var(--story-width);
+    gap: var(--row-gap) 1.5rem;
+    padding: 1rem 1.25rem;
+  }
+
+  /* The page is just as tall as the window. */
+  @media (height >= 36rem) {
+    main {
+      grid-template-areas: "sheet title" "sheet notes" "timeline footer";
+      grid-template-rows: auto minmax(0, 1fr) auto;
+      height: 100dvh;
+    }
+  }
+
+  /* In a shorter one, the footer goes just below the window, and leaves its room to the words. */
+  @media (height < 36rem) {
+    main {
+      --footer: 3rem;
+      grid-template-areas: "sheet title" "sheet notes" "timeline notes" ". footer";
+      grid-template-rows: auto minmax(0, 1fr) auto var(--footer);
+      height: calc(100dvh + var(--row-gap) + var(--footer));
+    }
+  }
+
+  /* The story has no room to spare, so "Who started it?" stands under the picture. Only a very
+     small font gets this layout under 500px, and then the page scrolls instead. */
+  @media (height >= 500px) {
+    @supports (anchor-name: --picture) {
+      .block { anchor-name: --picture }
+
+      .invitation {
+        position: absolute;
+        position-anchor: --picture;
+        bottom: anchor(bottom);
+        justify-self: anchor-center;
+      }
+    }
+  }
+}
+
+/* What two layouts share. These set nothing that a layout sets, or that one another does. */
+
+/* In 1 and 2, the page scrolls in place of the trace, so a trace changes the page's length. */
+@media (width < 56rem), (orientation: portrait), (height < 500px) {
+  /* Neither a scroll bar nor the end of the page may move the picture when it does. */
+  html { overflow-y: scroll }
+  .foothold { display: block }
+
+  /* All of the trace can be below the window, so these layouts keep its foot clear for the sign. */
+  .more { position: fixed; align-self: center }
+
+  /* In an inquiry it would lie over the reply. */
+  .solved .more { display: none }
+  .narration.solved { min-height: 0 }
+}
+
+/* In 1 and 2, a narrow window has a wider trough with smaller pots, so that all twelve fit. */
+@media (width < 36rem) {
+  main { --timeline-gap: 0.6rem }
+  .trough { margin-inline: -0.4rem }
+  .timeline-pot > * { scale: 0.68 }
+  .clock { margin-left: auto }
+  .seal { top: -0.6rem; left: -0.5rem }
+}
+
+/* In 1 and 3, a short, wide window has width to spare for the words, and its introduction gives way
+   to a trace or an inquiry. */
+@media (width >= 56rem) and (height < 46rem) {
+  main { --story-width: min(29vw, 23rem); --beside-print: 18rem }
+  main:has(.sentences, .speaking) .stage > header p { display: none }
 }
