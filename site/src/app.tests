@@ -1,9 +1,26 @@
-import test_tabs { css }
-import ./helpers { open_still, scrub, start_inquiry, time_of }
+import test_tabs { css, open_tab, wait }
+import ./helpers { open_still, press_at, scrub, spot_in, start_inquiry, time_of }
 import ./rules/cast { Family }
 import ./rules/morning { Morning }
 
 with test_tabs
+
+test "the example in README.md works as shown" {
+  tab = open_tab("/")
+  tab.set_frame_rate(5)
+  expect tab.is_visible("Morning no. 1")
+  press_at(tab, spot_in(tab, css("[data-family=gamage] .hearth")))
+  expect tab.is_visible("Why the Gamages miss it")
+  for name in ["a wild piglet", "a schoolboy", "the astrologer"] {
+    expect tab.has_text(css(".sentences"), name)
+  }
+
+  tab.click("whose kite swoops over the Gamages’ yard,")
+  wait(1s)
+  expect tab.texts(css(".clock")) == ["7:14 a.m."] and tab.is_visible("Play")
+  press_at(tab, spot_in(tab, css("[data-family=gamage] .girl")))
+  expect tab.is_visible("Kumari saw it.")
+}
 
 test "every family has a house with its name on it" {
   surnames = Family.all.map(family => "{family.surname}")

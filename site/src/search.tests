@@ -76,3 +76,12 @@ test "a new morning starts a new search, and Back returns to the solved one" {
   tab.back()
   expect tab.is_visible("Kumari Gamage never looked away.")
 }
+
+test "a reload forgets a find and the hints" {
+  tab = open_still()
+  tab.click("Hint")
+  find_her(tab)
+  expect tab.count(css(".seal")) == 1
+  tab.reload()
+  expect tab.is_visible("One girl sees it") and tab.count(css(".prize, .seal, .halo, .hint")) == 0
+}
